@@ -1,0 +1,22 @@
+# Notes
+
+## Open questions
+- **May a task with a promise share a class?** The spec says that promises are always honored, and
+  also that tasks are grouped when classes run out. Inside a shared class a streaming task can
+  still push out everything else, so a promise there would be worth nothing. A promised task
+  therefore always has a class to itself, and promises that can't be kept that way are refused
+  before the run.
+- **Over how long is a saving counted?** A refill is paid once, and a saving comes in every epoch.
+  The spec doesn't say how to compare them, so the scenario states a horizon, in epochs.
+
+## What must always hold
+1. Every class holds one unbroken run of ways, and never an empty one.
+2. Every way of the cache belongs to exactly one class, and no mask names a way that isn't there.
+3. Every task is in exactly one class, and no more classes are used than the hardware has.
+4. A task that was promised some ways always has at least that many, and nobody else can put data
+   in them. A promise that can't be kept is refused at the start.
+5. The division changes only when the predicted saving is more than the stated cost of refilling
+   the ways that move.
+6. The estimates are honest: for the sets that are sampled, they're the misses that the task would
+   really have had alone in that many ways.
+7. The same scenario always prints the same report.
