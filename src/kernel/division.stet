@@ -1,0 +1,91 @@
+// A division of the cache: the mask of each class, and the class of each task.
+//
+// Other modules can make one only through Division.of, so whatever the policy proposes, a division
+// that breaks a rule never reaches the cache.
+import ./terms { TaskId, Terms }
+import ./ways { Mask, WayCount, has_way, is_run, run_of_ways }
+
+pub type Division {
+  pub readonly terms: Terms,
+  pub readonly masks: List<Mask>,  // Class 0 has the lowest ways.
+  pub readonly class_of: List<Size>,
+}
+  // Every class holds a contiguous, nonempty run of ways.
+  claim every mask in @masks { is_run(mask) }
+  // The runs cover the cache exactly once, and name no way beyond it.
+  claim every way in 0..32 {
+    holders(@masks, way) == if way < @terms.ways { 1 } else { 0 }
+  }
+  // Every task has a class, and the hardware has enough of them.
+  claim @masks.size <= @terms.classes and @class_of.size == @terms.promises.size
+  claim every class in @class_of { class < @masks.size }
+  // A task has all the ways that it was promised, and has its class to itself.
+  claim every task, promise in @terms.promises { @masks[@class_of[task]].count_ones() >= promise }
+  claim every task, promise in @terms.promises {
+    if promise > 0 { @class_of.count(class => class == @class_of[task]) == 1 }
+  }
+
+spec fn holders(masks: [Mask], way: Int) -> Int { masks.count(mask => has_way(mask, way)) }
+
+// Lays out classes of the given sizes side by side. Returns none if that would break a rule.
+pub fn Division.of(terms: Terms, sizes: [WayCount], class_of: [Size]) -> Division? {
+  claim if result is some(division) { division.terms == terms and division.class_of == class_of }
+
+  if sizes.size > terms.classes or sizes.sum() != terms.ways { return none }
+  if class_of.size != terms.task_count() or class_of.any(class => class >= sizes.size) {
+    return none
+  }
+
+  for task, promise in terms.promises {
+    if promise == 0 { continue }
+    own = class_of[task]
+    if sizes[own] < promise or class_of.count(class => class == own) != 1 { return none }
+  }
+
+  Division { terms, masks: side_by_side(sizes), class_of: copy class_of }
+}
+
+fn side_by_side(sizes: [WayCount]) -> List<Mask> {
+  proved require sizes.sum() <= 32
+  claim result.size == sizes.size
+  claim every class, mask in result { is_run(mask) and mask.count_ones() == sizes[class] }
+  claim every way in 0..32 {
+    holders(result, way) == if way < sizes.sum() { 1 } else { 0 }
+  }
+
+  var masks = List<Mask>(), first = 0
+  for class, size in sizes {
+    invariant first == sizes[..class].sum()
+    invariant every way in 0..32 {
+      holders(masks, way) == if way < first { 1 } else { 0 }
+    }
+
+    masks.push(run_of_ways(first, size))
+    first += size
+  }
+
+  masks
+}
+
+pub fn Division.mask_of(self, task: TaskId) -> Mask { @masks[@class_of[task]] }
+
+// Returns each class's tasks, in ascending order.
+pub fn Division.members(self) -> List<List<TaskId>> {
+  var members = List.filled(@masks.size, List<TaskId>())
+  for task, class in @class_of { members[class].push(task) }
+  members
+}
+
+// Returns the ways that some task would gain or lose by a change to `next`.
+pub fn Division.moved_ways(self, next: Division) -> Mask {
+  require next.class_of.size == @class_of.size
+  claim every way in 0..32 {
+    has_way(result, way) == any task in 0..@class_of.size {
+      has_way(@mask_of(task), way) != has_way(next.mask_of(task), way)
+    }
+  }
+
+  var moved: Mask = 0
+  for task in 0..@class_of.size { moved |= @mask_of(task) ^ next.mask_of(task) }
+  moved
+}
