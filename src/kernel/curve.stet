@@ -1,0 +1,14 @@
+// Curves: how a count changes with the number of ways.
+import ./ways { max_ways }
+
+// Item n is the count for one epoch in n ways, so item 0 is the count with no cache at all. Beyond
+// the size of the cache, the curve is flat.
+pub type Curve = [Int; max_ways + 1]
+
+pub const zero_curve: Curve = [0; max_ways + 1]
+
+pub inline fn curve_of(count_at: fn(Int) -> Int) -> Curve {
+  var curve = zero_curve
+  for ways in 0..=max_ways { curve[ways] = count_at(ways) }
+  curve
+}
