@@ -1,0 +1,28 @@
+import ./samples { looping, streaming }
+
+fn tasks_of(terms: Terms, demands: [Demand]) -> List<List<List<TaskId>>> {
+  groupings(terms, demands).map(groups => groups.map(group => group.tasks))
+}
+
+test "nobody is grouped while there are enough classes" {
+  expect tasks_of(Terms.new(8, 3, [0, 0, 0]), List.filled(3, streaming(9))) == [[[0], [1], [2]]]
+}
+
+test "streams are put together, away from the loops" {
+  demands = [looping(900, fits_in: 5), streaming(2000), looping(800, fits_in: 4), streaming(3000)]
+  expect tasks_of(Terms.new(16, 2, [0, 0, 0, 0]), demands) == [[[0, 2], [1, 3]], [[0, 1, 2, 3]]]
+}
+
+test "a promised task stays alone, even if it's only a stream" {
+  demands = [looping(900, fits_in: 5), streaming(2000), streaming(3000)]
+  expect tasks_of(Terms.new(16, 2, [0, 1, 0]), demands) == [[[1], [0, 2]]]
+}
+
+test "tasks are also grouped when the ways run out" {
+  expect tasks_of(Terms.new(4, 16, [3, 0, 0]), List.filled(3, streaming(9))) == [[[0], [1, 2]]]
+}
+
+test "tasks that nothing is known about are spread over the classes" {
+  first = tasks_of(Terms.new(8, 3, List.filled(6, 0)), List.filled(6, streaming(0)))[0]
+  expect first.map(tasks => tasks.size) == [2, 2, 2]
+}
