@@ -1,0 +1,109 @@
+// The resource manager. After each epoch it looks for a better division, and changes to it only if
+// that pays for refilling the ways that move.
+import ./curve { Curve }
+import ./demand { Demand, Penalty, shared_stalls }
+import ./division { Division }
+import ./grouping { Group, groupings }
+import ./layout { lay_out }
+import ./terms { Terms }
+import ./ways { Mask }
+
+pub type RefillCycles = Int where 0 <= it <= 1_000_000_000_000_000
+pub type Epochs = Int where 1 <= it <= 1_000_000
+
+// The stated cost of refilling one way, and the number of epochs in which it has to pay for itself.
+pub data Tariff { refill: RefillCycles, horizon: Epochs }
+
+// A division that the manager considered. The saving and the cost are in cycles.
+pub data Proposal { division: Division, moved: Mask, saving: i128, cost: Int }
+
+pub type Decision = changed(Proposal) | kept(Proposal)
+
+pub type Manager {
+  pub readonly tariff: Tariff,
+  pub readonly demands: List<Demand>,
+  pub readonly division: Division,
+}
+
+// With nothing measured yet, the promises are given and the other ways are spread evenly.
+pub fn Manager.new(terms: Terms, tariff: Tariff, penalties: [Penalty]) -> Manager {
+  require penalties.size == terms.task_count()
+  claim result.division.terms == terms and result.tariff == tariff
+
+  demands = penalties.map(penalty => Demand { penalty })
+  Manager { tariff, demands, division: lay_out(terms, groupings(terms, demands)[0], none) }
+}
+
+// Takes each task's estimated misses for the epoch that has ended, and decides the next division.
+pub fn Manager.end_epoch(edit self, misses: [Curve]) -> Decision {
+  require misses.size == @demands.size
+
+  // The division changes only when the predicted saving exceeds the cost of the moved ways.
+  claim @division == old @division
+    or (predicted_stalls(old @division, @demands) - predicted_stalls(@division, @demands))
+        * @tariff.horizon
+      > (old @division).moved_ways(@division).count_ones() * @tariff.refill
+
+  // The decision says what happened, and a proposal that would pay is never turned down.
+  claim match result {
+    :changed(best) => @division == best.division
+      and best.moved == (old @division).moved_ways(@division)
+      and best.saving > best.cost
+    :kept(best) => @division == old @division and best.saving <= best.cost
+  }
+
+  // No change alters the promises or the stated cost.
+  claim @division.terms == old @division.terms and @tariff == old @tariff
+
+  for task, latest in misses { @demands[task].learn(latest) }
+
+  best = @best_proposal()
+  if best.saving <= best.cost { return :kept(best) }
+  @division = best.division
+  :changed(best)
+}
+
+// Returns the proposal that gains the most after its refill. Resizing the present groups is tried
+// first, so that tasks are regrouped only if that's strictly better.
+fn Manager.best_proposal(self) -> Proposal {
+  claim is_priced(result, self)
+
+  var best = @propose(@division.members().map(tasks => Group(tasks, @demands)))
+  for groups in groupings(@division.terms, @demands) {
+    invariant is_priced(best, self)
+
+    proposal = @propose(groups)
+    if proposal.saving - proposal.cost > best.saving - best.cost { best = proposal }
+  }
+
+  best
+}
+
+fn Manager.propose(self, groups: [Group]) -> Proposal {
+  claim is_priced(result, self)
+
+  division = lay_out(@division.terms, groups, @division)
+  moved = @division.moved_ways(division)
+  each_epoch = predicted_stalls(@division, @demands) - predicted_stalls(division, @demands)
+  saving = i128(each_epoch) * @tariff.horizon
+  Proposal { division, moved, saving, cost: moved.count_ones() * @tariff.refill }
+}
+
+spec fn is_priced(proposal: Proposal, manager: Manager) -> Bool {
+  before = predicted_stalls(manager.division, manager.demands)
+  after = predicted_stalls(proposal.division, manager.demands)
+  proposal.division.terms == manager.division.terms
+    and proposal.moved == manager.division.moved_ways(proposal.division)
+    and proposal.saving == (before - after) * manager.tariff.horizon
+    and proposal.cost == proposal.moved.count_ones() * manager.tariff.refill
+}
+
+// Returns the cycles that all the tasks would lose to misses in one epoch.
+fn predicted_stalls(division: Division, demands: [Demand]) -> Int {
+  var total = 0
+  for class, tasks in division.members() {
+    total += shared_stalls(tasks, demands)[division.masks[class].count_ones()]
+  }
+
+  total
+}
