@@ -19,7 +19,7 @@ type SetSummary { hashes: Row, ages: Row }
 pub type Cache { geometry: Geometry, summaries: List<SetSummary>, lines: List<Line> }
 
 // A mask, in both of the forms that an access needs.
-pub type Window { mask: Mask, lanes: Row }
+pub type Window { pub readonly mask: Mask, lanes: Row }
 
 pub fn Window.new(mask: Mask) -> Window {
   require mask != 0

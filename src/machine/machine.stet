@@ -1,0 +1,101 @@
+// A machine with one core for each task, and one cache that they share. A task that misses waits,
+// and so makes fewer accesses in an epoch.
+import /src/geometry { Geometry, Line }
+import /src/kernel/division { Division }
+import /src/kernel/terms { TaskId }
+import /src/kernel/ways { run_of_ways }
+import ./cache { Cache, Window }
+import ./workload { Generator, Pattern, Workload }
+
+// The cores take turns of this many cycles. That's a few dozen accesses, which is close enough to
+// running at once for a cache that holds thousands of lines.
+const turn_cycles = 2000
+
+pub type EpochCycles = Int where 1 <= it <= 1_000_000_000
+
+pub data Counters { accesses: Int = 0, misses: Int = 0 }
+
+type Core {
+  workload: Workload,
+  generator: Generator,
+  window: Window,
+  pattern: Pattern? = none,
+  clock: Int = 0,  // when its next access is due, counted from the start of this epoch
+  counters: Counters = Counters {},
+}
+
+pub type Machine {
+  cache: Cache,
+  cores: List<Core>,
+  epoch_cycles: EpochCycles,
+  epochs_run: Size = 0,
+}
+
+// At first, every task may use every way.
+pub fn Machine.new(
+  geometry: Geometry,
+  workloads: [Workload],
+  epoch_cycles: EpochCycles,
+  seed: Int,
+) -> Machine {
+  window = Window(run_of_ways(0, geometry.ways))
+  cores = List.filled_by(workloads.size, task => {
+    Core { workload: workloads[task], generator: Generator(task, seed), window }
+  })
+
+  Machine { cache: Cache(geometry), cores, epoch_cycles }
+}
+
+// Confines each task to its class's ways. Any way that a task gains or loses is emptied, so that no
+// line is left where its task can't reach it, and the refill is really paid for.
+pub fn Machine.apply(edit self, division: Division) {
+  var moved: u32 = 0
+  for task, edit core in @cores {
+    mask = division.mask_of(task)
+    moved |= core.window.mask ^ mask
+    core.window = Window(mask)
+  }
+
+  @cache.flush(moved)
+}
+
+// Runs every task for an epoch, and returns what each did in it. `observe` sees every access.
+pub simd fn Machine.run_epoch(edit self, observe: fn(TaskId, Line)) -> List<Counters> {
+  for edit core in @cores { core.pattern = core.workload.pattern_in(@epochs_run) }
+
+  for start in 0..@epoch_cycles by turn_cycles {
+    end = min(start + turn_cycles, @epoch_cycles)
+    for task, edit core in @cores {
+      core.run_until(end, edit @cache, line => observe(task, line))
+    }
+  }
+
+  @epochs_run += 1
+  for edit core in @cores { core.clock -= @epoch_cycles }
+  var counters = List<Counters>()
+  for edit core in @cores { counters.push(replace(edit core.counters, Counters {})) }
+  counters
+}
+
+inline fn Core.run_until(edit self, end: Int, edit cache: Cache, observe: fn(Line)) {
+  pattern = @pattern else {
+    @clock = max(@clock, end)
+    return
+  }
+
+  var clock = @clock, accesses = 0, misses = 0
+  while clock < end {
+    line = @generator.next_line(pattern)
+    observe(line)
+    accesses += 1
+    clock += @workload.work
+    if not cache.access(line, @window) {
+      misses += 1
+      clock += @workload.penalty
+    }
+  }
+
+  @clock = clock
+  @counters.accesses += accesses
+  @counters.misses += misses
+}

@@ -1,0 +1,67 @@
+// Generates the memory accesses of a task. Each is an access to the shared cache, so think of it as
+// one that has already missed in the core's own caches.
+import random
+import /src/geometry { Line, max_sets }
+import /src/kernel/demand { Penalty }
+import /src/kernel/manager { Epochs }
+import /src/kernel/terms { TaskId }
+
+pub const max_footprint = 1 << 34  // That many lines make 1 TiB.
+
+pub type Footprint = Int where 1 <= it <= max_footprint
+
+pub type Pattern =
+  | stream              // never reads a line twice
+  | cycle(Footprint)    // reads a buffer in order, over and over
+  | uniform(Footprint)  // reads any line of a buffer, each as likely as another
+  | skewed(Footprint)   // reads the start of a buffer far more often than its end
+
+// A task that has no pattern is idle.
+pub data Phase { pattern: Pattern?, epochs: Epochs }
+pub type Phases = List<Phase> where not it.is_empty()
+
+// The cycles from one access to the next, if the first one hits.
+pub type Work = Int where 1 <= it <= 1_000_000
+
+pub data Workload { work: Work, penalty: Penalty, phases: Phases }
+
+// After its last phase, a task starts again with its first.
+pub fn Workload.pattern_in(self, epoch: Size) -> Pattern? {
+  var left = epoch % @phases.sum(phase => phase.epochs)
+  for phase in @phases {
+    if left < phase.epochs { return phase.pattern }
+    left -= phase.epochs
+  }
+
+  panic("the phases are shorter than their sum")
+}
+
+// All of a task's phases read the same buffer, apart from its stream.
+pub type Generator { rng: random.Rng, buffer: Line, cursor: Int = 0, next_streamed: Line }
+
+// Each task has 2^52 lines of its own, and streams through the upper half of them, which is more
+// than the longest run can read. The buffers start in random sets, so that small ones don't pile
+// up.
+pub fn Generator.new(task: TaskId, seed: Int) -> Generator {
+  var rng = random.stream(seed, task)
+  buffer = (u64(task) << 52) + u64(rng.below(max_sets))
+  Generator { rng, buffer, next_streamed: buffer + (1 << 51) }
+}
+
+pub inline fn Generator.next_line(edit self, pattern: Pattern) -> Line {
+  match pattern {
+    :stream => {
+      @next_streamed += 1
+      @next_streamed
+    }
+    :cycle(lines) => {
+      @cursor = if @cursor + 1 < lines { @cursor + 1 } else { 0 }
+      @buffer + u64(@cursor)
+    }
+    :uniform(lines) => @buffer + u64(@rng.below(lines))
+    :skewed(lines) => {
+      reach = @rng.below(lines) + 1
+      @buffer + u64(@rng.below(reach))
+    }
+  }
+}
