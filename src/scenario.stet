@@ -1,0 +1,197 @@
+// Reads a scenario: the machine, the manager's settings and the tasks. README.md gives the format.
+import settings { SizeBase }
+import ./geometry { Geometry, SetCount, line_bytes, max_sets }
+import ./kernel/manager { Epochs, Tariff }
+import ./kernel/terms { Promise, Refusal, Terms, max_tasks }
+import ./kernel/ways { max_ways }
+import ./machine/machine { EpochCycles }
+import ./machine/workload { Footprint, Pattern, Phase, Workload }
+
+const max_epochs = 1_000_000
+const usual_penalty = 200
+const usual_sampled_sets = 32
+
+pub data Scenario {
+  geometry: Geometry,
+  terms: Terms,
+  tariff: Tariff,
+  sampled_sets: SetCount,
+  epochs: Epochs,
+  epoch_cycles: EpochCycles,
+  seed: Int,
+  names: List<Text>,
+  workloads: List<Workload>,
+}
+
+// A mistake in the scenario. It has no line if it's in how the lines fit together.
+pub data Invalid { line: Int?, message: Text }
+
+table Setting | of_task: Bool | low: Int | high: Int {
+  ways        | false         | 1        | max_ways
+  sets        | false         | 1        | max_sets
+  classes     | false         | 1        | Int.max_value()
+  sampled     | false         | 1        | 1024
+  epochs      | false         | 1        | max_epochs
+  cycles      | false         | 1        | 1_000_000_000
+  refill      | false         | 0        | 1_000_000_000_000_000
+  horizon     | false         | 1        | max_epochs
+  seed        | false         | 0        | Int.max_value()
+  minimum     | true          | 0        | max_ways
+  work        | true          | 1        | 1_000_000
+  penalty     | true          | 0        | 10_000
+}
+
+type Values = Map<Setting, Int>
+
+// What the lines so far have said.
+type Draft { values: Values = Map(), tasks: List<TaskDraft> = [] }
+
+type TaskDraft {
+  name: Text,
+  values: Values = Map(),
+  phases: List<Phase> = [],
+  is_endless: Bool = false,
+}
+
+type BadLine { message: Text }
+
+pub fn Scenario.parse(text: Str) -> Scenario {
+  var draft = Draft {}
+  for index, line in text.lines() {
+    (content, _) = line.cut('#')
+    draft.add_line(content.words().list()) catch e {
+      fail Invalid { line: index + 1, message: e.message }
+    }
+  }
+
+  draft.finish()
+}
+
+fn Draft.add_line(edit self, words: [Str]) {
+  keyword = words.first() else return
+  if keyword == "task" { return @add_task(words[1..]) }
+  if Setting.from_name(keyword) is some(setting) { return @set(setting, words[1..]) }
+
+  is_timed = words.size > 2 and words[words.size - 2] == "for"
+  pattern = parse_pattern(if is_timed { words[..words.size - 2] } else { words })
+  epochs = if is_timed {
+    parse_number("for", words.last_items(1), 1, max_epochs)
+  } else {
+    max_epochs
+  }
+
+  edit task = @tasks.last() else fail BadLine { message: "{keyword} has to follow a task line" }
+  if task.is_endless {
+    fail BadLine { message: "the phase before this one never ends" }
+  }
+
+  task.phases.push(Phase { pattern, epochs })
+  task.is_endless = not is_timed
+}
+
+fn Draft.add_task(edit self, words: [Str]) {
+  [name] = words else fail BadLine { message: "task takes a name of one word" }
+  if name.char_list().any(char => char.is_unsafe_to_print()) {
+    fail BadLine { message: "the name has a character that can't be printed" }
+  }
+
+  if @tasks.any(task => task.name == name) {
+    fail BadLine { message: "there's already a task called {name}" }
+  }
+
+  if @tasks.size == max_tasks { fail BadLine { message: explain(:too_many_tasks) } }
+  @tasks.push(TaskDraft { name })
+}
+
+fn Draft.set(edit self, setting: Setting, words: [Str]) {
+  value = parse_number(setting.name, words, setting.low, setting.high)
+  if setting is :sets | :sampled and not value.is_power_of_two() {
+    fail BadLine { message: "{setting.name} has to be a power of two" }
+  }
+
+  if not setting.of_task { return set_once(edit @values, setting, value) }
+  edit task = @tasks.last()
+    else fail BadLine { message: "{setting.name} has to follow a task line" }
+  set_once(edit task.values, setting, value)
+}
+
+fn set_once(edit values: Values, setting: Setting, value: Int) {
+  if values.has(setting) { fail BadLine { message: "{setting.name} is given twice" } }
+  values[setting] = value
+}
+
+fn parse_number(name: Str, words: [Str], low: Int, high: Int) -> Int {
+  if words is [word] and word.to_int() is some(number) and low <= number <= high { return number }
+  fail BadLine { message: "{name} takes a whole number from {low} to {high}" }
+}
+
+fn parse_pattern(words: [Str]) -> Pattern? {
+  match words {
+    ["idle"] => none
+    ["stream"] => :stream
+    ["loop", size] => :cycle(parse_footprint(size))
+    ["random", size] => :uniform(parse_footprint(size))
+    ["skewed", size] => :skewed(parse_footprint(size))
+    ["idle" | "stream", ..] => fail BadLine { message: "expected {words[0]} [for EPOCHS]" }
+    ["loop" | "random" | "skewed", ..] => fail BadLine {
+      message: "expected {words[0]} SIZE [for EPOCHS]",
+    }
+    else => fail BadLine { message: "{words[0]} isn't a setting or a phase" }
+  }
+}
+
+fn parse_footprint(word: Str) -> Footprint {
+  bytes = SizeBase.binary.parse_size(word)
+  if bytes is some(size) and Footprint.of(size.ceil_div(line_bytes)) is some(lines) { return lines }
+  fail BadLine { message: "a size is from 1 byte to 1T, as in 512K or 1.5M" }
+}
+
+fn Draft.finish(self) -> Scenario {
+  geometry = Geometry { sets: @values.get(:sets) else 2048, ways: @values.get(:ways) else 16 }
+  sampled_sets = @values.get(:sampled) else min(usual_sampled_sets, geometry.sets)
+  if sampled_sets > geometry.sets {
+    fail Invalid { line: none, message: "sampled is more than the cache's {geometry.sets} sets" }
+  }
+
+  promises: List<Promise> = @tasks.map(task => task.values.get(:minimum) else 0)
+  terms = Terms.new(geometry.ways, @values.get(:classes) else 4, promises) catch refusal {
+    fail Invalid { line: none, message: explain(refusal) }
+  }
+
+  // Unless it's stated, refilling a way costs one usual miss for each of its lines.
+  refill = @values.get(:refill) else (geometry.sets * usual_penalty)
+  Scenario {
+    geometry,
+    terms,
+    tariff: Tariff { refill, horizon: @values.get(:horizon) else 4 },
+    sampled_sets,
+    epochs: @values.get(:epochs) else 40,
+    epoch_cycles: @values.get(:cycles) else 10_000_000,
+    seed: @values.get(:seed) else 1,
+    names: @tasks.map(task => task.name),
+    workloads: @tasks.map(task => task.workload()),
+  }
+}
+
+fn TaskDraft.workload(self) -> Workload {
+  if @phases.is_empty() {
+    fail Invalid { line: none, message: "the task {@name} has no phases" }
+  }
+
+  Workload {
+    work: @values.get(:work) else 40,
+    penalty: @values.get(:penalty) else usual_penalty,
+    phases: @phases,
+  }
+}
+
+fn explain(refusal: Refusal) -> Text {
+  match refusal {
+    :no_tasks => "there are no tasks"
+    :too_many_tasks => "there are more than {max_tasks} tasks"
+    :too_few_ways(needed) =>
+      "keeping the minimums takes {needed} ways, counting one for any tasks that have none"
+    :too_few_classes(needed) =>
+      "keeping the minimums takes {needed} classes, since a task that has one can't share"
+  }
+}
