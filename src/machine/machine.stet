@@ -15,6 +15,11 @@ pub type EpochCycles = Int where 1 <= it <= 1_000_000_000
 
 pub data Counters { accesses: Int = 0, misses: Int = 0 }
 
+pub fn Counters.add(edit self, more: Counters) {
+  @accesses += more.accesses
+  @misses += more.misses
+}
+
 type Core {
   workload: Workload,
   generator: Generator,
@@ -96,6 +101,5 @@ inline fn Core.run_until(edit self, end: Int, edit cache: Cache, observe: fn(Lin
   }
 
   @clock = clock
-  @counters.accesses += accesses
-  @counters.misses += misses
+  @counters.add(Counters { accesses, misses })
 }

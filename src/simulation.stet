@@ -1,0 +1,58 @@
+// Runs a scenario on two machines at once: one whose cache is left shared, and one whose cache the
+// manager divides. Each task reads the same sequence of lines on both, at whatever pace it can.
+import parallel
+import ./kernel/curve { Curve }
+import ./kernel/manager { Decision, Manager }
+import ./kernel/monitor { Monitor }
+import ./machine/machine { Counters, Machine }
+import ./scenario { Scenario }
+
+// What a task has done so far on each machine.
+pub data Outcome { shared: Counters = Counters {}, divided: Counters = Counters {} }
+
+pub type Simulation {
+  shared: Machine,
+  divided: Machine,
+  monitors: List<Monitor>,
+  pub readonly manager: Manager,
+  pub readonly outcomes: List<Outcome>,
+}
+
+pub fn Simulation.new(scenario: Scenario) -> Simulation {
+  workloads = scenario.workloads
+  manager = Manager(scenario.terms, scenario.tariff, workloads.map(workload => workload.penalty))
+  shared = Machine(scenario.geometry, workloads, scenario.epoch_cycles, scenario.seed)
+  var divided = copy shared
+  divided.apply(manager.division)
+  Simulation {
+    shared,
+    divided,
+    monitors: List.filled(workloads.size, Monitor(scenario.geometry, scenario.sampled_sets)),
+    manager,
+    outcomes: List.filled(workloads.size, Outcome {}),
+  }
+}
+
+// Runs one epoch, and returns the estimate of each task's misses in it.
+pub fn Simulation.run_epoch(edit self) -> List<Curve> {
+  (shared, divided) = parallel.both_complete(
+    () => @shared.run_epoch((_, _) => {}),
+    () => @divided.run_epoch((task, line) => @monitors[task].observe(line)),
+  )
+
+  var estimates = List<Curve>()
+  for task, edit outcome in @outcomes {
+    outcome.shared.add(shared[task])
+    outcome.divided.add(divided[task])
+    estimates.push(@monitors[task].take_curve(divided[task].accesses))
+  }
+
+  estimates
+}
+
+// Lets the manager decide the next epoch's division, and puts it in force.
+pub fn Simulation.redivide(edit self, estimates: [Curve]) -> Decision {
+  decision = @manager.end_epoch(estimates)
+  if decision is :changed(_) { @divided.apply(@manager.division) }
+  decision
+}

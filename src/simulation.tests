@@ -1,0 +1,50 @@
+// A way of this cache is 1K.
+const small_machine = "ways 8\nsets 16\nsampled 4\ncycles 60000\n"
+const converter = "task convert\nwork 20\npenalty 20\nstream\n"
+
+type Run { outcomes: List<Outcome>, ways: List<List<Int>>, changes: Int }
+
+// `ways` has the number that each task holds after each epoch.
+fn run(text: Str) -> Run {
+  scenario = Scenario.parse(small_machine + text)
+  var simulation = Simulation(scenario), ways = List<List<Int>>(), changes = 0
+  for _ in 0..scenario.epochs {
+    estimates = simulation.run_epoch()
+    if simulation.redivide(estimates) is :changed(_) { changes += 1 }
+    division = simulation.manager.division
+    ways.push(List.filled_by(estimates.size, task => division.mask_of(task).count_ones()))
+  }
+
+  Run { outcomes: simulation.outcomes, ways, changes }
+}
+
+test "a renderer is rescued from a conversion, which loses nothing" {
+  result = run("epochs 10\ntask render\nloop 6K\n{converter}")
+  [render, convert] = result.outcomes else panic("two tasks")
+  expect result.changes == 1 and result.ways[9] == [6, 2]
+  expect render.divided.accesses > 4 * render.shared.accesses
+  expect convert.divided == convert.shared
+}
+
+test "the ways follow the work from one task to another" {
+  result = run("epochs 12\ntask a\nloop 7K for 6\nidle\ntask b\nidle for 6\nloop 7K")
+  expect result.ways[5] == [7, 1] and result.ways[11] == [1, 7] and result.changes == 2
+}
+
+test "nothing moves if a refill is too dear" {
+  expect run("epochs 6\nrefill 1000000\ntask render\nloop 6K\n{converter}").changes == 0
+}
+
+test "a task that's alone runs the same on both machines" {
+  outcome = run("epochs 3\ntask a\n{each("random 12K", "skewed 20K", "loop 3K")}").outcomes[0]
+  expect outcome.divided == outcome.shared and outcome.shared.misses > 0
+}
+
+// The promised task's 48 lines are read once at the start, and at most once more for each change.
+test "whatever its neighbors do, data that fits in a task's minimum stays there" {
+  neighbor = each("stream", "loop 7K", "random 9K for 2\nidle for 2")
+  others = "task b\nwork 10\n{neighbor}\ntask c\nloop 4K for 3\nstream for 3\n{converter}"
+  result = run("epochs 8\nclasses {each(2, 3)}\ntask a\nminimum 3\nwork 400\nloop 3K\n{others}")
+  expect result.ways.all(ways => ways[0] >= 3)
+  expect result.outcomes[0].divided.misses <= 48 * (1 + result.changes)
+}
