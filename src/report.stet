@@ -1,0 +1,77 @@
+// The text that the command prints. Each function returns whole lines.
+import unicode { format_table }
+import ./kernel/division { Division }
+import ./kernel/manager { Proposal }
+import ./kernel/ways { Mask, WayCount, has_way }
+import ./machine/machine { Counters }
+import ./simulation { Outcome }
+
+pub fn start(division: Division, names: [Text]) -> Text {
+  "At the start:\n{classes(division, names)}\n"
+}
+
+pub fn change(epoch: Int, proposal: Proposal, names: [Text]) -> Text {
+  "After epoch {epoch}, changed: {bargain(proposal)}\n{classes(proposal.division, names)}\n"
+}
+
+fn bargain(proposal: Proposal) -> Text {
+  ways = proposal.moved.count_ones().with_noun("way", "ways")
+  saving = "{proposal.saving}".with_commas()
+  "moving {ways} saves {saving} cycles and costs {proposal.cost.with_commas()}."
+}
+
+fn classes(division: Division, names: [Text]) -> Text {
+  cache_ways = division.terms.ways
+  var rows: List<List<Text>> = [["  class", "mask", "", "ways", "tasks"]]
+  for class, tasks in division.members() {
+    mask = division.masks[class]
+    rows.push([
+      "{class}",
+      "0x{mask.hex(cache_ways.ceil_div(4))}",
+      picture(mask, cache_ways),
+      "{mask.count_ones()}",
+      tasks.map(task => names[task]).join(" "),
+    ])
+  }
+
+  format_table(rows, [:right, :left, :left, :right])
+}
+
+// Way 0 is on the right, as it is in the number.
+fn picture(mask: Mask, cache_ways: WayCount) -> Text {
+  var text = ""
+  for way in reverse 0..cache_ways {
+    text.push(if has_way(mask, way) { '#' } else { '.' })
+  }
+
+  text
+}
+
+pub fn speeds(outcomes: [Outcome], names: [Text]) -> Text {
+  var rows: List<List<Text>> = [["task", "misses shared", "misses divided", "speed"]]
+  for task, outcome in outcomes {
+    rows.push([
+      names[task],
+      miss_rate(outcome.shared),
+      miss_rate(outcome.divided),
+      speed_change(outcome),
+    ])
+  }
+
+  format_table(rows, [:left, :right, :right, :right])
+}
+
+fn miss_rate(counters: Counters) -> Text {
+  if counters.accesses == 0 { "-" } else { "{percent(counters.misses, counters.accesses)}%" }
+}
+
+// Both machines ran for the same time, so a task's speed is the number of accesses that it made.
+fn speed_change(outcome: Outcome) -> Text {
+  (before, after) = (outcome.shared.accesses, outcome.divided.accesses)
+  if before == 0 { return "-" }
+  size = percent((after - before).abs(), before)
+  sign = if size == "0.0" { "" } else if after > before { "+" } else { "-" }
+  "{sign}{size}%"
+}
+
+fn percent(part: Int, whole: Int) -> Text { (100.0 * F64(part) / F64(whole)).to_fixed(1) }
