@@ -18,10 +18,10 @@ fn run(scenario: Scenario) {
   var simulation = Simulation(scenario)
   io.write_stdout(report.start(simulation.manager.division, scenario.names))
   for epoch in 1..=scenario.epochs {
-    estimates = simulation.run_epoch()
+    samples = simulation.run_epoch()
 
     // A division that was chosen after the last epoch would never be used.
-    if epoch < scenario.epochs and simulation.redivide(estimates) is :changed(proposal) {
+    if epoch < scenario.epochs and simulation.redivide(samples) is :changed(proposal) {
       io.write_stdout(report.change(epoch, proposal, scenario.names))
     }
   }

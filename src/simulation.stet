@@ -1,9 +1,8 @@
 // Runs a scenario on two machines at once: one whose cache is left shared, and one whose cache the
 // manager divides. Each task reads the same sequence of lines on both, at whatever pace it can.
 import parallel
-import ./kernel/curve { Curve }
 import ./kernel/manager { Decision, Manager }
-import ./kernel/monitor { Monitor }
+import ./kernel/monitor { Monitor, Sample }
 import ./machine/machine { Counters, Machine }
 import ./scenario { Scenario }
 
@@ -33,26 +32,26 @@ pub fn Simulation.new(scenario: Scenario) -> Simulation {
   }
 }
 
-// Runs one epoch, and returns the estimate of each task's misses in it.
-pub fn Simulation.run_epoch(edit self) -> List<Curve> {
+// Runs one epoch, and returns what each task's monitor saw in it.
+pub fn Simulation.run_epoch(edit self) -> List<Sample> {
   (shared, divided) = parallel.both_complete(
     () => @shared.run_epoch((_, _) => {}),
     () => @divided.run_epoch((task, line) => @monitors[task].observe(line)),
   )
 
-  var estimates = List<Curve>()
+  var samples = List<Sample>()
   for task, edit outcome in @outcomes {
     outcome.shared.add(shared[task])
     outcome.divided.add(divided[task])
-    estimates.push(@monitors[task].take_curve(divided[task].accesses))
+    samples.push(@monitors[task].take_sample(divided[task].accesses))
   }
 
-  estimates
+  samples
 }
 
 // Lets the manager decide the next epoch's division, and puts it in force.
-pub fn Simulation.redivide(edit self, estimates: [Curve]) -> Decision {
-  decision = @manager.end_epoch(estimates)
+pub fn Simulation.redivide(edit self, samples: [Sample]) -> Decision {
+  decision = @manager.end_epoch(samples)
   if decision is :changed(_) { @divided.apply(@manager.division) }
   decision
 }

@@ -9,10 +9,10 @@ fn run(text: Str) -> Run {
   scenario = Scenario.parse(small_machine + text)
   var simulation = Simulation(scenario), ways = List<List<Int>>(), changes = 0
   for _ in 0..scenario.epochs {
-    estimates = simulation.run_epoch()
-    if simulation.redivide(estimates) is :changed(_) { changes += 1 }
+    samples = simulation.run_epoch()
+    if simulation.redivide(samples) is :changed(_) { changes += 1 }
     division = simulation.manager.division
-    ways.push(List.filled_by(estimates.size, task => division.mask_of(task).count_ones()))
+    ways.push(List.filled_by(samples.size, task => division.mask_of(task).count_ones()))
   }
 
   Run { outcomes: simulation.outcomes, ways, changes }
@@ -29,6 +29,13 @@ test "a renderer is rescued from a conversion, which loses nothing" {
 test "the ways follow the work from one task to another" {
   result = run("epochs 12\ntask a\nloop 7K for 6\nidle\ntask b\nidle for 6\nloop 7K")
   expect result.ways[5] == [7, 1] and result.ways[11] == [1, 7] and result.changes == 2
+}
+
+test "many small tasks aren't each given a way that the renderer needs" {
+  small_tasks = List.filled_by(8, i => "task small{i}\nwork 200\nloop 64\n").join("")
+  result = run("epochs 6\nclasses 3\ntask render\nloop 5K\n{converter}{small_tasks}")
+  render = result.outcomes[0]
+  expect render.divided.accesses > 3 * render.shared.accesses
 }
 
 test "nothing moves if a refill is too dear" {

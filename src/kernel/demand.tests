@@ -1,7 +1,7 @@
-import ./samples { looping, streaming }
+import ./samples { cliff, demand_of, exact_sample, flat, looping, streaming }
 
 test "a task alone stalls for each of its misses" (misses: [u16; 33], penalty: Penalty) {
-  demand = Demand { misses: curve_of(ways => misses[ways]), penalty }
+  demand = demand_of([curve_of(ways => misses[ways])], penalty)
   expect shared_stalls([0], [demand]) == curve_of(ways => Int(misses[ways]) * penalty)
 }
 
@@ -20,10 +20,23 @@ test "an idle task takes no room" {
   expect shared_stalls([0, 1], demands) == shared_stalls([1], demands)
 }
 
+test "tasks in different sets can share one way" {
+  small = cliff(1000, fits_in: 1)
+  demands = [demand_of([small, zero_curve]), demand_of([zero_curve, small])]
+  expect shared_stalls([0, 1], demands)[..3] == [2000, 0, 0]
+  expect rough_shared_stalls([0, 1], demands)[..3] == [2000, 1000, 0]
+}
+
 test "old epochs fade by half each time" {
   var demand = streaming(800)
-  demand.learn(zero_curve)
-  expect demand.misses[3] == 400
-  demand.learn(curve_of(_ => 100))
-  expect demand.misses[3] == 250
+  demand.learn(exact_sample([zero_curve]))
+  expect shared_stalls([0], [demand])[3] == 400
+  demand.learn(exact_sample([flat(100)]))
+  expect shared_stalls([0], [demand])[3] == 250
+}
+
+test "one miss in each epoch isn't rounded away" {
+  var demand = Demand(256)
+  for _ in 0..10 { demand.learn(exact_sample([flat(1)])) }
+  expect shared_stalls([0], [demand])[3] == 255
 }

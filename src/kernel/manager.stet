@@ -1,10 +1,10 @@
 // The resource manager. After each epoch it looks for a better division, and changes to it only if
 // that pays for refilling the ways that move.
-import ./curve { Curve }
 import ./demand { Demand, Penalty, shared_stalls }
 import ./division { Division }
 import ./grouping { Group, groupings }
 import ./layout { lay_out }
+import ./monitor { Sample }
 import ./terms { Terms }
 import ./ways { Mask }
 
@@ -30,13 +30,13 @@ pub fn Manager.new(terms: Terms, tariff: Tariff, penalties: [Penalty]) -> Manage
   require penalties.size == terms.task_count()
   claim result.division.terms == terms and result.tariff == tariff
 
-  demands = penalties.map(penalty => Demand { penalty })
+  demands = penalties.map(penalty => Demand(penalty))
   Manager { tariff, demands, division: lay_out(terms, groupings(terms, demands)[0], none) }
 }
 
-// Takes each task's estimated misses for the epoch that has ended, and decides the next division.
-pub fn Manager.end_epoch(edit self, misses: [Curve]) -> Decision {
-  require misses.size == @demands.size
+// Takes each task's sample of the epoch that has ended, and decides the next division.
+pub fn Manager.end_epoch(edit self, samples: [Sample]) -> Decision {
+  require samples.size == @demands.size
 
   // The division changes only when the predicted saving exceeds the cost of the moved ways.
   claim @division == old @division
@@ -55,7 +55,7 @@ pub fn Manager.end_epoch(edit self, misses: [Curve]) -> Decision {
   // No change alters the promises or the stated cost.
   claim @division.terms == old @division.terms and @tariff == old @tariff
 
-  for task, latest in misses { @demands[task].learn(latest) }
+  for task, latest in samples { @demands[task].learn(latest) }
 
   best = @best_proposal()
   if best.saving <= best.cost { return :kept(best) }

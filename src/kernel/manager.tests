@@ -1,8 +1,12 @@
 import random
-import ./curve { curve_of }
-import ./samples { looping, streaming }
+import ./curve { Curve, curve_of }
+import ./samples { cliff, exact_sample, flat }
 import ./terms { Promise }
 import ./ways { WayCount, has_way }
+
+fn Manager.decide(edit self, misses: [Curve]) -> Decision {
+  @end_epoch(misses.map(curve => exact_sample([curve])))
+}
 
 fn two_tasks(refill: RefillCycles, horizon: Epochs) -> Manager {
   Manager(Terms.new(8, 2, [0, 0]), Tariff { refill, horizon }, [10, 10])
@@ -10,35 +14,34 @@ fn two_tasks(refill: RefillCycles, horizon: Epochs) -> Manager {
 
 // After one epoch the loop's misses count for 500, so two more ways would save 5,000 cycles in
 // each.
-fn loop_and_stream() -> List<Curve> { [looping(1000, fits_in: 6).misses, streaming(4000).misses] }
+fn loop_and_stream() -> List<Curve> { [cliff(1000, fits_in: 6), flat(4000)] }
 
 test "it changes for a saving above the cost, and not for one that only equals it" {
   var eager = two_tasks(refill: 7499, horizon: 3), even = two_tasks(refill: 7500, horizon: 3)
-  expect eager.end_epoch(loop_and_stream())
-    is :changed(Proposal { saving: 15_000, cost: 14_998, .. })
+  expect eager.decide(loop_and_stream()) is :changed(Proposal { saving: 15_000, cost: 14_998, .. })
   expect eager.division.masks == [0b0011_1111, 0b1100_0000]
-  expect even.end_epoch(loop_and_stream()) is :kept(Proposal { saving: 15_000, cost: 15_000, .. })
+  expect even.decide(loop_and_stream()) is :kept(Proposal { saving: 15_000, cost: 15_000, .. })
   expect even.division.masks == [0b0000_1111, 0b1111_0000]
 }
 
 test "a steady workload is left alone after one change, even if refills are free" {
   var manager = two_tasks(refill: 0, horizon: 1)
-  expect manager.end_epoch(loop_and_stream()) is :changed(_)
-  for _ in 0..20 { expect manager.end_epoch(loop_and_stream()) is :kept(_) }
+  expect manager.decide(loop_and_stream()) is :changed(_)
+  for _ in 0..20 { expect manager.decide(loop_and_stream()) is :kept(_) }
 }
 
 test "the ways go to the task whose misses cost more" {
   var manager = Manager(Terms.new(8, 2, [0, 0]), Tariff { refill: 1, horizon: 1 }, [10, 30])
-  _ = manager.end_epoch([looping(2000, fits_in: 7).misses, looping(1000, fits_in: 7).misses])
+  _ = manager.decide([cliff(2000, fits_in: 7), cliff(1000, fits_in: 7)])
   expect manager.division.mask_of(1).count_ones() == 7
 }
 
 test "a task that starts to stream is moved in with the other stream" {
   var manager = Manager(Terms.new(12, 2, [0, 0, 0]), Tariff { refill: 1, horizon: 1 }, [1, 1, 1])
-  (loops, streams) = (looping(1000, fits_in: 5).misses, streaming(9000).misses)
-  _ = manager.end_epoch([loops, streams, loops])
+  (loops, streams) = (cliff(1000, fits_in: 5), flat(9000))
+  _ = manager.decide([loops, streams, loops])
   expect manager.division.members().sorted() == [[0, 2], [1]]
-  for _ in 0..4 { _ = manager.end_epoch([loops, streams, streams]) }
+  for _ in 0..4 { _ = manager.decide([loops, streams, streams]) }
   expect manager.division.members().sorted() == [[0], [1, 2]]
 }
 
@@ -61,9 +64,9 @@ test "any tasks that are admitted get a sound division, whatever their curves" (
   terms = Terms.new(ways, classes, promises) catch _ { return }
   var manager = Manager(terms, Tariff { refill: 20, horizon: 1 }, List.filled(task_count, 1))
   for _ in 0..3 {
-    _ = manager.end_epoch(List.filled_by(task_count, _ => {
-      (cliff, height, slope) = (rng.below(ways + 2), rng.below(3) * 500, rng.below(3))
-      curve_of(size => slope * max(ways - size, 0) + if size < cliff { height } else { 0 })
+    _ = manager.decide(List.filled_by(task_count, _ => {
+      (edge, height, slope) = (rng.below(ways + 2), rng.below(3) * 500, rng.below(3))
+      curve_of(size => slope * max(ways - size, 0) + if size < edge { height } else { 0 })
     }))
 
     masks = List.filled_by(task_count, task => manager.division.mask_of(task))

@@ -22,7 +22,7 @@ fn random_lines(count: Size, footprint: Int, seed: Int) -> List<Line> {
 
 fn estimate(edit monitor: Monitor, lines: [Line]) -> Curve {
   for line in lines { monitor.observe(line) }
-  monitor.take_curve(lines.size)
+  monitor.take_sample(lines.size).misses()
 }
 
 test "it's exact for the sets that it samples, at every size" (ways: WayCount, seed: u16) {
@@ -30,7 +30,7 @@ test "it's exact for the sets that it samples, at every size" (ways: WayCount, s
   lines = random_lines(200, 5 * ways, seed)
   sampled = lines.filter(line => line % 2 == 0)
   for line in lines { monitor.observe(line) }
-  curve = monitor.take_curve(sampled.size)
+  curve = monitor.take_sample(sampled.size).misses()
   for size in 0..=ways { expect curve[size] == misses_alone(sampled, 4, size) }
 }
 

@@ -1,10 +1,27 @@
-// Typical demands, for the kernel's tests.
-import ./curve { curve_of }
-import ./demand { Demand }
+// Typical samples and demands, for the kernel's tests.
+import ./curve { Curve, curve_of }
+import ./demand { Demand, Penalty }
+import ./monitor { Sample }
 
-pub fn streaming(misses: Int) -> Demand { Demand { misses: curve_of(_ => misses), penalty: 1 } }
-
-// It always misses, until it has enough ways.
-pub fn looping(misses: Int, fits_in: Int) -> Demand {
-  Demand { misses: curve_of(ways => if ways < fits_in { misses } else { 0 }), penalty: 1 }
+// A sample in which each miss stands for just itself.
+pub fn exact_sample(misses_by_set: [Curve]) -> Sample {
+  Sample { misses_by_set: copy misses_by_set, seen: 1, accesses: 1 }
 }
+
+// The first epoch counts for half, so it's given twice the weight.
+pub fn demand_of(misses_by_set: [Curve], penalty: Penalty = 1) -> Demand {
+  var demand = Demand(penalty)
+  demand.learn(Sample { ..exact_sample(misses_by_set), accesses: 2 })
+  demand
+}
+
+pub fn flat(misses: Int) -> Curve { curve_of(_ => misses) }
+
+// A loop always misses, until it has enough ways.
+pub fn cliff(misses: Int, fits_in: Int) -> Curve {
+  curve_of(ways => if ways < fits_in { misses } else { 0 })
+}
+
+pub fn streaming(misses: Int) -> Demand { demand_of([flat(misses)]) }
+
+pub fn looping(misses: Int, fits_in: Int) -> Demand { demand_of([cliff(misses, fits_in)]) }
