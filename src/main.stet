@@ -1,4 +1,4 @@
-// cachediv [SCENARIO]
+// cachediv [--explain] [SCENARIO]
 import cli
 import io
 import system
@@ -10,23 +10,30 @@ import ./simulation { Simulation }
 // chooses, and each task's change in speed.
 data Options {
   scenario: cli.File?,  // the scenario to run, or else standard input
+  explain: Bool,        // also print each epoch's estimates, and why the division was kept
 }
 
 Options is cli.Cli { scenario as "SCENARIO" }
 
-fn run(scenario: Scenario) {
+fn run(scenario: Scenario, explains: Bool) {
+  names = scenario.names
   var simulation = Simulation(scenario)
-  io.write_stdout(report.start(simulation.manager.division, scenario.names))
+  io.write_stdout(report.start(simulation.manager.division, names))
   for epoch in 1..=scenario.epochs {
     samples = simulation.run_epoch()
+    if explains {
+      io.write_stdout(report.estimates(epoch, samples, names, scenario.geometry.ways))
+    }
 
     // A division that was chosen after the last epoch would never be used.
-    if epoch < scenario.epochs and simulation.redivide(samples) is :changed(proposal) {
-      io.write_stdout(report.change(epoch, proposal, scenario.names))
+    if epoch == scenario.epochs { break }
+    match simulation.redivide(samples) {
+      :changed(proposal) => io.write_stdout(report.change(epoch, proposal, names))
+      :kept(best) => if explains { io.write_stdout(report.no_change(epoch, best)) }
     }
   }
 
-  io.write_stdout(report.speeds(simulation.outcomes, scenario.names))
+  io.write_stdout(report.speeds(simulation.outcomes, names))
 }
 
 fn complain(exit_code: u8, message: Str) -> u8 {
@@ -44,7 +51,7 @@ fn main() -> u8 {
     return complain(1, if e.line is some(line) { "line {line}: {e.message}" } else { e.message })
   }
 
-  run(scenario) catch e {
+  run(scenario, options.explain) catch e {
     // A reader that has seen enough, such as `head`, needs no message.
     return if e.reason is :closed { 141 } else { complain(3, "the output is incomplete: {e}") }
   }

@@ -46,6 +46,23 @@ test "it prints the masks and the speeds, from a file or from standard input" wi
   })
 }
 
+test "--explain adds the estimates, and each change that didn't pay" with scenarios {
+  with_tool(() => {
+    dear = "refill 30000\nsampled 16\n{two_tasks}\ntask nap\nidle"
+    text = run_command("--explain", input: dear).stdout
+    expect text.contains("""
+      Estimated misses in epoch 1:
+        ways        1     2     3     4     5     6     7     8
+        render    200   200   200   200   200    96    96    96
+        convert  1200  1200  1200  1200  1200  1200  1200  1200
+        nap         -     -     -     -     -     -     -     -
+
+      After epoch 1, kept: moving 4 ways saves 41,600 cycles and costs 120,000.
+      """)
+    expect run_command("--explain two").stdout.contains("After epoch 2, kept: no division that")
+  })
+}
+
 test "no change is made after the last epoch" with scenarios {
   with_tool(() => {
     result = run_command("", input: two_tasks.replace("epochs 4", "epochs 1"))

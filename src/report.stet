@@ -1,7 +1,8 @@
 // The text that the command prints. Each function returns whole lines.
-import unicode { format_table }
+import unicode { Align, format_table }
 import ./kernel/division { Division }
 import ./kernel/manager { Proposal }
+import ./kernel/monitor { Sample }
 import ./kernel/ways { Mask, WayCount, has_way }
 import ./machine/machine { Counters }
 import ./simulation { Outcome }
@@ -12,6 +13,37 @@ pub fn start(division: Division, names: [Text]) -> Text {
 
 pub fn change(epoch: Int, proposal: Proposal, names: [Text]) -> Text {
   "After epoch {epoch}, changed: {bargain(proposal)}\n{classes(proposal.division, names)}\n"
+}
+
+pub fn no_change(epoch: Int, best: Proposal) -> Text {
+  reason = if best.moved == 0 {
+    "no division that was tried pays for its refill."
+  } else {
+    bargain(best)
+  }
+
+  "After epoch {epoch}, kept: {reason}\n\n"
+}
+
+pub fn estimates(epoch: Int, samples: [Sample], names: [Text], cache_ways: WayCount) -> Text {
+  var rows: List<List<Text>> = [
+    List.filled_by(cache_ways + 1, ways => {
+      if ways == 0 { "  ways" } else { "{ways}" }
+    }),
+  ]
+
+  for task, sample in samples {
+    var row: List<Text> = ["  {names[task]}"]
+    for misses in sample.misses()[1..=cache_ways] {
+      row.push(if sample.seen == 0 { "-" } else { "{misses}" })
+    }
+
+    rows.push(row)
+  }
+
+  var alignments = List.filled(cache_ways + 1, Align.right)
+  alignments[0] = :left
+  "Estimated misses in epoch {epoch}:\n{format_table(rows, alignments)}\n"
 }
 
 fn bargain(proposal: Proposal) -> Text {
