@@ -47,33 +47,58 @@ pub fn rough_shared_stalls(tasks: [TaskId], demands: [Demand]) -> Curve {
   curve_of(ways => stalls[ways] / parts_per_miss)
 }
 
-// A task's progress in filling a class that starts empty.
-data Filler { task: TaskId, ways: Int, next_way_at: Int }
+// While a class fills, ways are counted in fractions too.
+const way_bits = 16
+const parts_per_way = 1 << way_bits
+
+// At one part of a miss in each epoch, a way takes 2^56 ticks to fill. Only ratios of times matter.
+const tick_bits = 56
+
+// A task's progress in filling a class that starts empty. It has had `ways` whole ways since
+// `since`, and is taking the next at the rate of its misses.
+data Filler { task: TaskId, ways: Int, since: Int, misses: Int }
+
+inline fn Filler.next_way_at(self) -> Int { @since + (1 << tick_bits) / max(@misses, 1) }
+
+inline fn Filler.parts_at(self, now: Int) -> Int {
+  ticks_per_part = 1 << (tick_bits - way_bits)
+  @ways * parts_per_way + ((now - @since) * @misses + ticks_per_part / 2) / ticks_per_part
+}
 
 // Sharers don't get the ways that they'd use best. Each takes room as fast as it misses, so a
-// stream takes the most. This follows an empty class as it fills, and adds the stalls that remain
-// after each way.
+// stream takes the most. This follows an empty class as it fills. When a task completes a way, the
+// accesses that needed that way would hit in a class that's as large as everything read so far.
 fn add_stalls(
   edit stalls: Curve,
   tasks: [TaskId],
   demands: [Demand],
   misses: fn(TaskId, Int) -> Int,
 ) {
-  var fillers = tasks.map(task => {
-    Filler { task, ways: 0, next_way_at: time_to_fill_a_way(misses(task, 0)) }
-  })
+  var fillers = tasks.map(task => Filler { task, ways: 0, since: 0, misses: misses(task, 0) })
+  var saved_by_way = zero_curve
+  for _ in 0..max_ways {
+    next = fillers.find_min_by(filler => filler.next_way_at()) else panic("no tasks")
+    filler = fillers[next]
+    (now, ways) = (filler.next_way_at(), filler.ways + 1)
+    fillers[next] = Filler { ..filler, ways, since: now, misses: misses(filler.task, ways) }
+    saved = (filler.misses - fillers[next].misses) * demands[filler.task].penalty
+    if saved != 0 {
+      credit(edit saved_by_way, fillers.sum(each => each.parts_at(now)), saved)
+    }
+  }
 
   var remaining = tasks.sum(task => misses(task, 0) * demands[task].penalty)
-  stalls[0] += remaining
-  for ways in 1..=max_ways {
-    edit filler = fillers[fillers.find_min_by(each => each.next_way_at) else panic("no tasks")]
-    (before, after) = (misses(filler.task, filler.ways), misses(filler.task, filler.ways + 1))
-    remaining -= (before - after) * demands[filler.task].penalty
+  for ways in 0..=max_ways {
+    remaining -= saved_by_way[ways]
     stalls[ways] += remaining
-    filler.ways += 1
-    filler.next_way_at += time_to_fill_a_way(after)
   }
 }
 
-// The unit is arbitrary, since these times are only compared with each other.
-fn time_to_fill_a_way(misses: Int) -> Int { (1 << 56) / (misses + 1) }
+// If accesses need 3.25 ways on average, three quarters of them hit in 3 and the rest in 4. Those
+// that need more than any cache has are never saved.
+fn credit(edit saved_by_way: Curve, parts_needed: Int, saved: Int) {
+  (ways, fraction) = (parts_needed / parts_per_way, parts_needed % parts_per_way)
+  later = Int(i128(saved) * fraction / parts_per_way)
+  if ways <= max_ways { saved_by_way[ways] += saved - later }
+  if ways < max_ways { saved_by_way[ways + 1] += later }
+}

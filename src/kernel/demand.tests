@@ -11,8 +11,13 @@ test "two loops both hit once there's room for both" {
 }
 
 test "beside a stream that's twice as fast, a loop needs three times the room" {
-  stalls = shared_stalls([0, 1], [looping(1000, fits_in: 4), streaming(2010)])
-  expect stalls[11] == 3010 and stalls[12] == 2010
+  stalls = shared_stalls([0, 1], [looping(1000, fits_in: 4), streaming(2000)])
+  expect stalls[11] == 3000 and stalls[12] == 2000
+}
+
+test "in one way, a slow stream takes a share of a small task's hits" {
+  stalls = shared_stalls([0, 1], [looping(1000, fits_in: 1), streaming(250)])
+  expect stalls[1] == 250 + 250 and stalls[2] == 250
 }
 
 test "an idle task takes no room" {
@@ -24,7 +29,7 @@ test "tasks in different sets can share one way" {
   small = cliff(1000, fits_in: 1)
   demands = [demand_of([small, zero_curve]), demand_of([zero_curve, small])]
   expect shared_stalls([0, 1], demands)[..3] == [2000, 0, 0]
-  expect rough_shared_stalls([0, 1], demands)[..3] == [2000, 1000, 0]
+  expect rough_shared_stalls([0, 1], demands)[..3] == [2000, 2000, 0]
 }
 
 test "old epochs fade by half each time" {
