@@ -12,3 +12,8 @@ pub inline fn curve_of(count_at: fn(Int) -> Int) -> Curve {
   for ways in 0..=max_ways { curve[ways] = count_at(ways) }
   curve
 }
+
+// More ways never cause more misses, since a larger set holds all that a smaller one would.
+pub fn never_rises(curve: Curve) -> Bool {
+  every ways in 0..max_ways { curve[ways + 1] <= curve[ways] }
+}

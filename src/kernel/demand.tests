@@ -1,6 +1,7 @@
 import ./samples { cliff, demand_of, exact_sample, flat, looping, streaming }
 
-test "a task alone stalls for each of its misses" (misses: [u16; 33], penalty: Penalty) {
+test "a task alone stalls for each of its misses" (counts: [u16; 33], penalty: Penalty) {
+  misses = counts.sorted().reversed()
   demand = demand_of([curve_of(ways => misses[ways])], penalty)
   expect shared_stalls([0], [demand]) == curve_of(ways => Int(misses[ways]) * penalty)
 }
@@ -25,11 +26,11 @@ test "an idle task takes no room" {
   expect shared_stalls([0, 1], demands) == shared_stalls([1], demands)
 }
 
-test "tasks in different sets can share one way" {
+test "tasks in different sets can share one way, and tasks in the same set can't" {
   small = cliff(1000, fits_in: 1)
   demands = [demand_of([small, zero_curve]), demand_of([zero_curve, small])]
   expect shared_stalls([0, 1], demands)[..3] == [2000, 0, 0]
-  expect rough_shared_stalls([0, 1], demands)[..3] == [2000, 2000, 0]
+  expect shared_stalls([0, 1], [demands[0], demands[0]])[..3] == [2000, 2000, 0]
 }
 
 test "old epochs fade by half each time" {
