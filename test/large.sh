@@ -1,0 +1,55 @@
+#!/bin/sh
+# Runs the built program, $PROGRAM, with each of a scenario's sizes at its largest.
+set -eu
+
+# Checks each division that was printed: its runs follow one another and fill the cache, and it has
+# every task. Takes the number of ways and the number of tasks.
+check_divisions() {
+  awk -v ways="$1" -v tasks="$2" '
+    $2 ~ /^0x/ {
+      run = "^" repeat("\\.", ways - used - $4) repeat("#", $4) repeat("\\.", used) "$"
+      if ($4 < 1 || $3 !~ run) bad = 1
+      used += $4
+      seen += NF - 4
+    }
+    NF == 0 {
+      if (used != ways || seen != tasks) bad = 1
+      used = seen = 0
+      divisions++
+    }
+    function repeat(text, count,    all) { while (count-- > 0) all = all text; return all }
+    END { exit bad || divisions == 0 }
+  ' out || { echo "a bad division:"; cat out; exit 1; }
+}
+
+echo "the most tasks, ways and classes"
+{
+  printf 'ways 32\nclasses 32\nepochs 2\ncycles 1000000\nrefill 0\n'
+  for i in $(seq 1 256); do
+    printf 'task s%s\nstream\ntask l%s\nloop %sK\n' "$i" "$i" "$i"
+    printf 'task r%s\nrandom %sK\ntask k%s\nskewed %sK\n' "$i" "$i" "$i" "$i"
+  done
+} | "$PROGRAM" > out
+check_divisions 32 1024
+grep -q changed out
+
+echo "the largest cache, buffer, penalty and horizon, in the longest epoch"
+"$PROGRAM" > out <<'END'
+ways 32
+sets 1048576
+sampled 1024
+epochs 2
+cycles 1000000000
+horizon 1000000
+task huge
+  penalty 10000
+  random 1T
+task busy
+  work 200
+  loop 256M
+END
+check_divisions 32 2
+
+echo "the most epochs"
+printf 'sets 1\nepochs 1000000\ncycles 50\ntask a\nloop 1K for 9\nidle for 9\n' | "$PROGRAM" > out
+check_divisions 16 1
