@@ -29,7 +29,21 @@ spec fn holders(masks: [Mask], way: Int) -> Int { masks.count(mask => has_way(ma
 
 // Lays out classes of the given sizes side by side. Returns none if that would break a rule.
 pub fn Division.of(terms: Terms, sizes: [WayCount], class_of: [Size]) -> Division? {
+  claim (result is not none)
+    == (sizes.size <= terms.classes
+      and sizes.sum() == terms.ways
+      and class_of.size == terms.promises.size
+      and class_of.all(class => class < sizes.size)
+      and every task, promise in terms.promises {
+        promise == 0
+          or (sizes[class_of[task]] >= promise
+            and class_of.count(class => class == class_of[task]) == 1)
+      })
+
   claim if result is some(division) { division.terms == terms and division.class_of == class_of }
+  claim if result is some(division) {
+    division.masks.map(mask => mask.count_ones()) == sizes.map(size => Int(size))
+  }
 
   if sizes.size > terms.classes or sizes.sum() != terms.ways { return none }
   if class_of.size != terms.task_count() or class_of.any(class => class >= sizes.size) {

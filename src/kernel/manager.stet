@@ -44,7 +44,7 @@ pub fn Manager.end_epoch(edit self, samples: [Sample]) -> Decision {
         * @tariff.horizon
       > (old @division).moved_ways(@division).count_ones() * @tariff.refill
 
-  // The decision says what happened, and a proposal that would pay is never turned down.
+  // The decision says what happened, and the best proposal is taken whenever it pays.
   claim match result {
     :changed(best) => @division == best.division
       and best.moved == (old @division).moved_ways(@division)
