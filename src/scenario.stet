@@ -57,7 +57,7 @@ type BadLine { message: Text }
 
 pub fn Scenario.parse(text: Str) -> Scenario {
   var draft = Draft {}
-  for index, line in text.lines() {
+  for index, line in text.trim_prefix("\u{feff}").lines() {
     (content, _) = line.cut('#')
     draft.add_line(content.words().list()) catch e {
       fail Invalid { line: index + 1, message: e.message }

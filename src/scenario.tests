@@ -100,3 +100,7 @@ test "a damaged scenario is read or refused, and never causes a panic" (at: u16,
   if byte is some(new_byte) { damaged[index] = new_byte } else { damaged.truncate(index) }
   _ = refusal_of(damaged.utf8_lossy())
 }
+
+test "a file from a Windows editor is read" {
+  expect refusal_of("\u{feff}task a\r\n\tstream\r\n") == "accepted"
+}
