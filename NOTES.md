@@ -20,3 +20,22 @@
 6. The estimates are honest: for the sets that are sampled, they're the misses that the task would
    really have had alone in that many ways.
 7. The same scenario always prints the same report.
+
+## Other rules
+- Before anything is measured, the minimums are given, and the other ways are spread to make the
+  classes as even as they can be. That first division costs nothing.
+- A way has moved if any task gains or loses it, so regrouping a class moves all of its ways.
+- A moved way is emptied, and the tasks then pay for the refill in misses. `refill` is only the
+  price that the manager goes by.
+- A minimum is a number of ways and not a place, so a promised task's run may be moved. It keeps its
+  minimum while it's idle.
+- Ways that nobody would gain from stay where they are.
+- Tasks are grouped only if they can't each have a class and a way. The manager may then use fewer
+  classes than there are.
+- The latest epoch counts for half of a prediction, the one before it for a quarter, and so on.
+  `--explain` prints each epoch's own estimates, with `-` for a task that touched no sampled set.
+- No division is chosen after the last epoch.
+- A task's speed is the number of accesses that it made in the whole run. One that made none on the
+  undivided machine has `-`.
+- Tasks share no data. A task's phases all read the start of one buffer, apart from its stream.
+- A setting can't be given twice, and two tasks can't have the same name.
