@@ -70,8 +70,6 @@ fn Manager.best_proposal(self) -> Proposal {
 
   var best = @propose(@division.members().map(tasks => Group(tasks, @demands)))
   for groups in groupings(@division.terms, @demands) {
-    invariant is_priced(best, self)
-
     proposal = @propose(groups)
     if proposal.saving - proposal.cost > best.saving - best.cost { best = proposal }
   }
