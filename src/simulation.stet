@@ -34,6 +34,12 @@ pub fn Simulation.new(scenario: Scenario) -> Simulation {
 
 // Runs one epoch, and returns what each task's monitor saw in it.
 pub fn Simulation.run_epoch(edit self) -> List<Sample> {
+  // Each sample is scaled by the accesses that its own task made on the divided machine.
+  claim result.size == @outcomes.size
+  claim every task, sample in result {
+    sample.accesses == @outcomes[task].divided.accesses - (old @outcomes)[task].divided.accesses
+  }
+
   (shared, divided) = parallel.both_complete(
     () => @shared.run_epoch((_, _) => {}),
     () => @divided.run_epoch((task, line) => @monitors[task].observe(line)),

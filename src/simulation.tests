@@ -1,3 +1,8 @@
+import random
+import ./geometry { Line }
+import ./kernel/samples { misses_alone }
+import ./machine/workload { Generator }
+
 // A way of this cache is 1K.
 const small_machine = "ways 8\nsets 16\nsampled 4\ncycles 60000\n"
 const converter = "task convert\nwork 20\npenalty 20\nstream\n"
@@ -54,4 +59,57 @@ test "whatever its neighbors do, data that fits in a task's minimum stays there"
   result = run("epochs 8\nclasses {each(2, 3)}\ntask a\nminimum 3\nwork 400\nloop 3K\n{others}")
   expect result.ways.all(ways => ways[0] >= 3)
   expect result.outcomes[0].divided.misses <= 48 * (1 + result.changes)
+}
+
+type FewWays = Int where 2 <= it <= 8
+
+// Up to four tasks that differ in every setting, and change what they do as they run.
+fn random_scenario(ways: FewWays, seed: Int) -> Scenario {
+  var rng = random.new(seed)
+  var text = "ways {ways}\nsets 4\nsampled {1 << rng.below(3)}\nclasses {rng.between(2, 4)}\n"
+  text.add("epochs 5\ncycles 5000\nrefill {rng.below(200)}\nseed {seed}\n")
+  for task in 0..rng.between(2, 4) {
+    text.add("task t{task}\nwork {rng.between(20, 60)}\npenalty {rng.below(100)}\n")
+    if task == 0 { text.add("minimum {rng.below(ways)}\n") }
+    for _ in 0..2 {
+      size = 64 * rng.between(1, 4 * ways)
+      phases: List<Text> = ["idle", "stream", "loop {size}", "random {size}", "skewed {size}"]
+      text.add("{phases[rng.below(phases.size)]} for {rng.between(1, 3)}\n")
+    }
+  }
+
+  Scenario.parse(text)
+}
+
+// Each task's accesses are made again, as many as it made on the divided machine, in a plain cache
+// of each size that it has to itself.
+test "the estimates are the misses that each task would have had alone" (ways: FewWays, seed: u16) {
+  scenario = random_scenario(ways, seed)
+  stride = u64(scenario.geometry.sets / scenario.sampled_sets)
+  var simulation = Simulation(scenario)
+  var generators = List.filled_by(scenario.names.size, task => Generator(task, scenario.seed))
+  var sampled_lines = List.filled(scenario.names.size, List<Line>())
+  for epoch in 0..scenario.epochs {
+    before = simulation.outcomes
+    samples = simulation.run_epoch()
+    for task, edit lines in sampled_lines {
+      accesses = simulation.outcomes[task].divided.accesses - before[task].divided.accesses
+      earlier = lines.size
+      for _ in 0..accesses {
+        pattern = scenario.workloads[task].pattern_in(epoch) else panic("an idle task ran")
+        line = generators[task].next_line(pattern)
+        if line % stride == 0 { lines.push(line) }
+      }
+
+      seen = lines.size - earlier
+      expect samples[task].seen == seen and samples[task].accesses == accesses
+      estimates = samples[task].misses()
+      for size in 0..=ways {
+        misses = misses_alone(lines, 4, size) - misses_alone(lines[..earlier], 4, size)
+        expect estimates[size] == if seen == 0 { 0 } else { misses * accesses / seen }
+      }
+    }
+
+    _ = simulation.redivide(samples)
+  }
 }

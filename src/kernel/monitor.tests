@@ -1,19 +1,6 @@
 import random
+import ./samples { misses_alone }
 import ./ways { WayCount }
-
-// Runs the lines through a plain cache that the task has to itself.
-fn misses_alone(lines: [Line], set_count: Int, ways: Int) -> Int {
-  var sets = List.filled(set_count, List<Line>()), misses = 0
-  for line in lines {
-    edit set = sets[Int(line % u64(set_count))]
-    if not set.has(line) { misses += 1 }
-    set.retain(other => other != line)
-    set.push(line)
-    if set.size > ways { _ = set.remove(0) }
-  }
-
-  misses
-}
 
 fn random_lines(count: Size, footprint: Int, seed: Int) -> List<Line> {
   var rng = random.new(seed)

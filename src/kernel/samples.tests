@@ -1,4 +1,5 @@
-// Typical samples and demands, for the kernel's tests.
+// Typical samples and demands, for the kernel's tests, and what a sample should say.
+import /src/geometry { Line }
 import ./curve { Curve, curve_of }
 import ./demand { Demand, Penalty }
 import ./monitor { Sample }
@@ -25,3 +26,17 @@ pub fn cliff(misses: Int, fits_in: Int) -> Curve {
 pub fn streaming(misses: Int) -> Demand { demand_of([flat(misses)]) }
 
 pub fn looping(misses: Int, fits_in: Int) -> Demand { demand_of([cliff(misses, fits_in)]) }
+
+// Runs the lines through a plain cache that the task has to itself.
+pub fn misses_alone(lines: [Line], set_count: Int, ways: Int) -> Int {
+  var sets = List.filled(set_count, List<Line>()), misses = 0
+  for line in lines {
+    edit set = sets[Int(line % u64(set_count))]
+    if not set.has(line) { misses += 1 }
+    set.retain(other => other != line)
+    set.push(line)
+    if set.size > ways { _ = set.remove(0) }
+  }
+
+  misses
+}
