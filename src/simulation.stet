@@ -18,6 +18,10 @@ pub type Simulation {
 }
 
 pub fn Simulation.new(scenario: Scenario) -> Simulation {
+  // The manager goes by the scenario's own promises and prices.
+  claim result.manager.division.terms == scenario.terms and result.manager.tariff == scenario.tariff
+  claim result.manager.penalties() == scenario.workloads.map(workload => workload.penalty)
+
   workloads = scenario.workloads
   manager = Manager(scenario.terms, scenario.tariff, workloads.map(workload => workload.penalty))
   shared = Machine(scenario.geometry, workloads, scenario.epoch_cycles, scenario.seed)

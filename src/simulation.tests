@@ -113,3 +113,61 @@ test "the estimates are the misses that each task would have had alone" (ways: F
     _ = simulation.redivide(samples)
   }
 }
+
+// Both are the cycles saved in one epoch, on the accesses that the tasks made before the change.
+type Savings { predicted: Int, real: Int }
+
+// Runs an epoch to fill the cache, and returns the accesses that each task makes in the next.
+fn Simulation.steady_accesses(edit self) -> List<Int> {
+  _ = @run_epoch()
+  before = @outcomes
+  _ = @run_epoch()
+  List.filled_by(before.size, task => {
+    @outcomes[task].divided.accesses - before[task].divided.accesses
+  })
+}
+
+// The real saving comes from the tasks' speeds alone, so it owes nothing to the manager's sums.
+// The epochs are long, so that the luck of the random reads is small beside the saving.
+fn savings_of_first_change(tasks: Str) -> Savings {
+  scenario = Scenario.parse("ways 8\nsets 16\ncycles 6000000\nhorizon 3\nrefill 0\n{tasks}")
+  var simulation = Simulation(scenario)
+  before = simulation.steady_accesses()
+  :changed(proposal) = simulation.redivide(simulation.run_epoch()) else panic("nothing changed")
+  after = simulation.steady_accesses()
+
+  cycles = scenario.epoch_cycles
+  var real = 0
+  for task, accesses in before { real += cycles - cycles * accesses / after[task] }
+
+  // The manager has been told of one epoch, which counts for half.
+  Savings { predicted: 2 * Int(proposal.saving) / 3, real }
+}
+
+test "a predicted saving is what the machine then saves, to within 1%" {
+  tasks = each(
+    "{converter}task render\npenalty 300\nloop 6K",
+    "task render\npenalty 70\nloop 6K\n{converter}",
+    // One task's loss is taken from the other's gain.
+    "task a\npenalty 30\nrandom 8K\ntask b\npenalty 400\nloop 7K",
+    "task a\npenalty 20\nrandom 6K\ntask b\npenalty 250\nrandom 7K",
+    "task a\nminimum 2\npenalty 10\nloop 1K\ntask b\npenalty 150\nskewed 7K",
+    // The renderer starts in the converter's class.
+    "classes 2\ntask render\npenalty 90\nloop 6K\n{converter}task backup\npenalty 50\nstream",
+  )
+
+  savings = savings_of_first_change(tasks)
+  expect (savings.predicted - savings.real).abs() * 100 <= savings.real
+}
+
+// The prediction has all the hits at one depth come after the same wait. Random reads come at any
+// time, so beside a stream some of them hit that were expected to miss.
+test "for random reads that shared a class with a stream, it's within 20%" {
+  tasks = each(
+    "classes 2\ntask a\nrandom 5K\n{converter}task b\npenalty 100\nrandom 2K",
+    "classes 2\ntask a\nrandom 4K\ntask b\npenalty 100\nskewed 3K\n{converter}",
+  )
+
+  savings = savings_of_first_change(tasks)
+  expect (savings.predicted - savings.real).abs() * 100 <= 20 * savings.real
+}

@@ -11,7 +11,7 @@ pub type Penalty = Int where 0 <= it <= 10_000
 const parts_per_miss = 256
 
 // A task's recent misses in an epoch. Each sampled set stands for its share of the whole cache.
-pub type Demand { penalty: Penalty, by_set: List<Curve> = [] }
+pub type Demand { pub readonly penalty: Penalty, by_set: List<Curve> = [] }
 
 pub fn Demand.new(penalty: Penalty) -> Demand { Demand { penalty } }
 

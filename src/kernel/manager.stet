@@ -25,10 +25,13 @@ pub type Manager {
   pub readonly division: Division,
 }
 
+pub spec fn Manager.penalties(self) -> [Penalty] { @demands.map(demand => demand.penalty) }
+
 // With nothing measured yet, the promises are given and the other ways are spread evenly.
 pub fn Manager.new(terms: Terms, tariff: Tariff, penalties: [Penalty]) -> Manager {
   require penalties.size == terms.task_count()
   claim result.division.terms == terms and result.tariff == tariff
+  claim result.penalties() == penalties
 
   demands = penalties.map(penalty => Demand(penalty))
   Manager { tariff, demands, division: lay_out(terms, groupings(terms, demands)[0], none) }
@@ -52,8 +55,9 @@ pub fn Manager.end_epoch(edit self, samples: [Sample]) -> Decision {
     :kept(best) => @division == old @division and best.saving <= best.cost
   }
 
-  // No change alters the promises or the stated cost.
+  // No change alters the promises or the stated costs.
   claim @division.terms == old @division.terms and @tariff == old @tariff
+  claim @penalties() == (old self).penalties()
 
   for task, latest in samples { @demands[task].learn(latest) }
 
