@@ -55,6 +55,12 @@ pub fn Manager.end_epoch(edit self, samples: [Sample]) -> Decision {
     :kept(best) => @division == old @division and best.saving <= best.cost
   }
 
+  // It never stays as it is while resizing or one of the groupings would pay.
+  claim if result is :kept(_) {
+    gain(@resizing()) <= 0
+      and every groups in groupings(@division.terms, @demands) { gain(@propose(groups)) <= 0 }
+  }
+
   // No change alters the promises or the stated costs.
   claim @division.terms == old @division.terms and @tariff == old @tariff
   claim @penalties() == (old self).penalties()
@@ -71,14 +77,27 @@ pub fn Manager.end_epoch(edit self, samples: [Sample]) -> Decision {
 // first, so that tasks are regrouped only if that's strictly better.
 fn Manager.best_proposal(self) -> Proposal {
   claim is_priced(result, self)
+  claim gain(result) >= gain(@resizing())
+  claim every groups in groupings(@division.terms, @demands) {
+    gain(result) >= gain(@propose(groups))
+  }
 
-  var best = @propose(@division.members().map(tasks => Group(tasks, @demands)))
+  claim result == @resizing() or gain(result) > gain(@resizing())
+
+  var best = @resizing()
   for groups in groupings(@division.terms, @demands) {
     proposal = @propose(groups)
     if proposal.saving - proposal.cost > best.saving - best.cost { best = proposal }
   }
 
   best
+}
+
+// Proposes new sizes for the classes, with the tasks that they have now.
+fn Manager.resizing(self) -> Proposal {
+  claim is_priced(result, self)
+
+  @propose(@division.members().map(tasks => Group(tasks, @demands)))
 }
 
 fn Manager.propose(self, groups: [Group]) -> Proposal {
@@ -90,6 +109,8 @@ fn Manager.propose(self, groups: [Group]) -> Proposal {
   saving = i128(each_epoch) * @tariff.horizon
   Proposal { division, moved, saving, cost: moved.count_ones() * @tariff.refill }
 }
+
+spec fn gain(proposal: Proposal) -> Int { proposal.saving - proposal.cost }
 
 spec fn is_priced(proposal: Proposal, manager: Manager) -> Bool {
   before = predicted_stalls(manager.division, manager.demands)

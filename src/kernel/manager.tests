@@ -45,6 +45,35 @@ test "a task that starts to stream is moved in with the other stream" {
   expect manager.division.members().sorted() == [[0], [1, 2]]
 }
 
+// The first task starts in four ways beside a slow stream, and a fast stream has the other four.
+// Giving that class two more moves two ways. Putting the streams together moves all eight.
+fn beside_a_slow_stream(misses: Curve, refill: RefillCycles) -> Decision {
+  var manager = Manager(Terms.new(8, 2, [0, 0, 0]), Tariff { refill, horizon: 1 }, [10, 10, 10])
+  manager.decide([misses, flat(100), flat(9000)])
+}
+
+// Most of it fits in five ways. The rest needs seven, which the task only has if it's alone.
+fn two_loops() -> Curve {
+  curve_of(ways => cliff(900, fits_in: 5)[ways] + cliff(100, fits_in: 7)[ways])
+}
+
+test "the change that gains most after its refill is taken, and not the one that saves most" {
+  expect beside_a_slow_stream(two_loops(), refill: 83)
+    is :changed(Proposal { saving: 5000, moved: 0b1111_1111, .. })
+  expect beside_a_slow_stream(two_loops(), refill: 84)
+    is :changed(Proposal { saving: 4500, moved: 0b0011_0000, .. })
+}
+
+test "a resizing that pays is made when a regrouping wouldn't pay" {
+  expect beside_a_slow_stream(two_loops(), refill: 1000)
+    is :changed(Proposal { saving: 4500, cost: 2000, .. })
+}
+
+test "tasks aren't regrouped for a saving that resizing gives too, even if refills are free" {
+  expect beside_a_slow_stream(cliff(1000, fits_in: 5), refill: 0)
+    is :changed(Proposal { saving: 5000, moved: 0b0011_0000, .. })
+}
+
 type FewClasses = Int where 1 <= it <= 6
 type FewTasks = Int where 1 <= it <= 8
 
