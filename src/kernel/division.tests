@@ -21,6 +21,8 @@ test "every task needs a class that the hardware has" {
   expect divide([3, 1, 1, 3], [0, 1, 2, 3]) is none
 }
 
+test "every class needs a task" { expect divide([3, 1, 4], [0, 2, 2, 2]) is none }
+
 test "a promised task can't be squeezed or given a neighbor" {
   expect divide([2, 6], [0, 1, 1, 1]) is none
   expect divide([7, 1], [0, 0, 1, 1]) is none

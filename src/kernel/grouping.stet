@@ -1,6 +1,7 @@
 // Decides which tasks share a class, when there aren't enough classes to go around.
 import ./curve { Curve }
 import ./demand { Demand, shared_stalls }
+import ./division { Division }
 import ./terms { TaskId, Terms }
 import ./ways { WayCount }
 
@@ -35,6 +36,42 @@ pub spec fn may_share(terms: Terms, tasks: [TaskId]) -> Bool {
 
 pub spec fn fewest_ways(terms: Terms, tasks: [TaskId]) -> Int {
   if tasks is [task] { max(terms.promises.get(task) else 0, 1) } else { 1 }
+}
+
+// Returns the groups that a division has now.
+pub fn present_groups(division: Division, demands: [Demand]) -> List<Group> {
+  claim result.map(group => group.tasks) == division.members()
+  claim is_grouping(division.terms, result)
+
+  members = division.members()
+  groups = members.map(tasks => Group(tasks, demands))
+  spec terms = division.terms
+  prove groups.size == members.size
+    and every class, group in groups { group.tasks == members[class] }
+  prove every task in 0..terms.promises.size { times_in(groups, task) == 1 } by {
+    only_in(groups, task, division.class_of[task])
+  }
+
+  prove every class, group in groups {
+    every task in group.tasks {
+      task < terms.promises.size and division.class_of[task] == class
+    }
+  }
+
+  prove every group in groups { may_share(terms, group.tasks) }
+  prove every class, group in groups {
+    fewest_ways(terms, group.tasks) <= division.masks[class].count_ones()
+  }
+
+  groups
+}
+
+proof fn only_in(groups: [Group], task: Int, at: Int) {
+  require 0 <= at < groups.size
+  require every i, group in groups { group.tasks.count(each => each == task) == Int(i == at) }
+  claim times_in(groups, task) == 1
+
+  prove times_in(groups.without(at), task) == 0
 }
 
 // Returns the groupings that are worth trying, starting with the one that has the most groups.

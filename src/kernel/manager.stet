@@ -2,7 +2,7 @@
 // that pays for refilling the ways that move.
 import ./demand { Demand, Penalty, shared_stalls }
 import ./division { Division }
-import ./grouping { Group, groupings }
+import ./grouping { Group, groupings, present_groups }
 import ./layout { lay_out }
 import ./monitor { Sample }
 import ./terms { Terms }
@@ -97,7 +97,7 @@ fn Manager.best_proposal(self) -> Proposal {
 fn Manager.resizing(self) -> Proposal {
   claim is_priced(result, self)
 
-  @propose(@division.members().map(tasks => Group(tasks, @demands)))
+  @propose(present_groups(@division, @demands))
 }
 
 fn Manager.propose(self, groups: [Group]) -> Proposal {
