@@ -4,21 +4,27 @@
 // Handing out one way at a time would starve a task that gains nothing until all of its data fits.
 // So each class bids for the number of further ways that gains it the most per way.
 import ./curve { Curve }
-import ./ways { WayCount }
+import ./ways { WayCount, max_ways }
+
+pub type Held = Int where 0 <= it <= max_ways
 
 pub data Bidder {
   stalls: Curve,  // the cycles that the class would lose to misses
   floor: WayCount,
-  held: Int,  // the ways that it has now
+  held: Held,  // the ways that it has now
 }
 
-data Bid { bidder: Size, ways: WayCount, gain: Int }
+// The difference of any two Ints.
+type Gain = i128 where -(1 << 64) < it < 1 << 64
+
+data Bid { bidder: Size, ways: WayCount, gain: Gain }
 
 // Returns the number of ways for each bidder.
 pub fn divide_ways(bidders: [Bidder], ways: WayCount) -> List<WayCount> {
   require not bidders.is_empty(), bidders.sum(bidder => bidder.floor) <= ways
   claim result.size == bidders.size and result.sum() == ways
   claim every i, bidder in bidders { result[i] >= bidder.floor }
+  claim never panics
 
   var sizes: List<WayCount> = bidders.map(bidder => bidder.floor)
   var spare = ways - sizes.sum()
@@ -33,12 +39,14 @@ pub fn divide_ways(bidders: [Bidder], ways: WayCount) -> List<WayCount> {
 
 // Returns the bid that gains the most per way. Of equal bids, the first and smallest wins.
 fn best_bid(bidders: [Bidder], sizes: [WayCount], spare: WayCount) -> Bid {
-  claim result.ways <= spare
+  proved require sizes.size == bidders.size > 0 and sizes.sum() + spare <= 32
+  claim result.ways <= spare and result.bidder < bidders.size
+  claim never panics
 
   var best = Bid { bidder: furthest_below_held(bidders, sizes), ways: 1, gain: 0 }
   for i, bidder in bidders {
     for ways in 1..=spare {
-      gain = bidder.stalls[sizes[i]] - bidder.stalls[sizes[i] + ways]
+      gain = i128(bidder.stalls[sizes[i]]) - bidder.stalls[sizes[i] + ways]
       if gain * best.ways > best.gain * ways { best = Bid { bidder: i, ways, gain } }
     }
   }

@@ -2,7 +2,7 @@
 // that pays for refilling the ways that move.
 import ./demand { Demand, Penalty, shared_stalls }
 import ./division { Division }
-import ./grouping { Group, groupings, present_groups }
+import ./grouping { Group, groupings, is_grouping, present_groups }
 import ./layout { lay_out }
 import ./monitor { Sample }
 import ./terms { Terms }
@@ -101,6 +101,7 @@ fn Manager.resizing(self) -> Proposal {
 }
 
 fn Manager.propose(self, groups: [Group]) -> Proposal {
+  proved require is_grouping(@division.terms, groups)
   claim is_priced(result, self)
 
   division = lay_out(@division.terms, groups, @division)
