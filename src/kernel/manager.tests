@@ -74,23 +74,9 @@ test "tasks aren't regrouped for a saving that resizing gives too, even if refil
     is :changed(Proposal { saving: 5000, moved: 0b0011_0000, .. })
 }
 
-type FewClasses = Int where 1 <= it <= 6
-type FewTasks = Int where 1 <= it <= 8
-
-// Division.of refuses a bad division, which ends the program. So this checks that the policy never
-// proposes one, and looks at the result from each task's side.
-test "any tasks that are admitted get a sound division, whatever their curves" (
-  ways: WayCount,
-  classes: FewClasses,
-  task_count: FewTasks,
-  seed: u16,
-) {
-  var rng = random.new(seed)
-  promises: List<Promise> = List.filled_by(task_count, _ => {
-    if rng.below(4) == 0 { rng.between(1, ways.ceil_div(2)) } else { 0 }
-  })
-
-  terms = Terms.new(ways, classes, promises) catch _ { return }
+// Runs a manager on random curves, and looks at each division from each task's side.
+fn expect_sound_divisions(terms: Terms, edit rng: random.Rng) {
+  (ways, promises, task_count) = (terms.ways, terms.promises, terms.task_count())
   var manager = Manager(terms, Tariff { refill: 20, horizon: 1 }, List.filled(task_count, 1))
   for _ in 0..3 {
     _ = manager.decide(List.filled_by(task_count, _ => {
@@ -103,6 +89,69 @@ test "any tasks that are admitted get a sound division, whatever their curves" (
     for task, promise in promises {
       expect masks[task].count_ones() >= max(promise, 1)
       if promise > 0 { expect masks.count(mask => mask & masks[task] != 0) == 1 }
+    }
+  }
+}
+
+type FewClasses = Int where 1 <= it <= 6
+type FewTasks = Int where 1 <= it <= 8
+
+test "any tasks that are admitted get a sound division, whatever their curves" (
+  ways: WayCount,
+  classes: FewClasses,
+  task_count: FewTasks,
+  seed: u16,
+) {
+  var rng = random.new(seed)
+  promises: List<Promise> = List.filled_by(task_count, _ => {
+    if rng.below(4) == 0 { rng.between(1, ways.ceil_div(2)) } else { 0 }
+  })
+
+  terms = Terms.new(ways, classes, promises) catch _ { return }
+  expect_sound_divisions(terms, edit rng)
+}
+
+// The promises are of one way each, and are spread among the other tasks.
+test "so do many tasks, when the classes or the ways only just go round" {
+  (classes, promised, others) = each(
+    (32, 32, 0),
+    (32, 31, 200),
+    (1000, 30, 100),
+    (32, 0, 32),
+    (32, 0, 33),
+    (17, 8, 40),
+    (1, 0, 200),
+  )
+
+  var rng = random.new(1)
+  var promises: List<Promise> = List.filled_by(promised + others, task => Int(task < promised))
+  rng.shuffle(edit promises)
+  expect_sound_divisions(Terms.new(32, classes, promises), edit rng)
+}
+
+// A layout is a class for each task. Each class needs a way, or its task's minimum.
+fn can_be_kept(ways: Int, classes: Int, promises: [Promise]) -> Bool {
+  for layout in 0..classes.pow(promises.size) {
+    var members = List.filled(classes, List<Promise>())
+    for task, promise in promises { members[layout / classes.pow(task) % classes].push(promise) }
+    members.retain(class => not class.is_empty())
+    is_private = members.all(class => class.size == 1 or class.sum() == 0)
+    if is_private and members.sum(class => max(class.sum(), 1)) <= ways { return true }
+  }
+
+  false
+}
+
+test "promises are refused only if no layout would keep them" {
+  for ways in 1..=5 {
+    for classes in 1..=4 {
+      for choice in 0..64 {
+        all: List<Promise> = [choice % 4, choice / 4 % 4, choice / 16]
+        for count in 1..=3 {
+          is_admitted = (Terms.new(ways, classes, all[..count]).task_count() > 0) catch _ { false }
+          expect is_admitted == can_be_kept(ways, classes, all[..count])
+        }
+      }
     }
   }
 }
