@@ -21,7 +21,7 @@ pub data Scenario {
   seed: Int,
   names: List<Text>,
   workloads: List<Workload>,
-}
+} where terms.ways == geometry.ways and names.size == workloads.size == terms.promises.size
 
 // A mistake in the scenario. It has no line if it's in how the lines fit together.
 pub data Invalid { line: Int?, message: Text }

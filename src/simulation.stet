@@ -16,6 +16,7 @@ pub type Simulation {
   pub readonly manager: Manager,
   pub readonly outcomes: List<Outcome>,
 }
+  claim @divided.cache.geometry.ways == @manager.division.terms.ways
 
 pub fn Simulation.new(scenario: Scenario) -> Simulation {
   // The manager goes by the scenario's own promises and prices.

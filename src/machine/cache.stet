@@ -5,7 +5,7 @@
 // bytes, and a few vector instructions find the hit or the victim without a loop.
 import masks { bitmask_x32 }
 import /src/geometry { Geometry, Line, no_line }
-import /src/kernel/ways { Mask, has_way, max_ways }
+import /src/kernel/ways { Mask, has_lowest_way, has_way, is_within, max_ways }
 
 // One byte for each way.
 type Row = [u8; max_ways]
@@ -16,13 +16,35 @@ const oldest: u8 = max_ways
 // have take part in that order too, but no mask names them.
 type SetSummary { hashes: Row, ages: Row }
 
-pub type Cache { geometry: Geometry, summaries: List<SetSummary>, lines: List<Line> }
+spec fn is_order(ages: Row) -> Bool {
+  every way in 0..32 { 1 <= ages[way] <= oldest } and every way in 0..32 {
+    every other in 0..32 { way == other or ages[way] != ages[other] }
+  }
+}
+
+pub type Cache { pub readonly geometry: Geometry, summaries: List<SetSummary>, lines: List<Line> }
+  claim @summaries.size == @geometry.sets and @lines.size == @geometry.sets * @geometry.ways
+  claim every summary in @summaries { is_order(summary.ages) }
+
+// Returns what one way of a set holds. A place that the cache doesn't have is empty.
+pub spec fn Cache.line_at(self, set: Int, way: Int) -> Line {
+  if 0 <= way < @geometry.ways {
+    @lines.get(set * @geometry.ways + way) else no_line
+  } else {
+    no_line
+  }
+}
 
 // A mask, in both of the forms that an access needs.
 pub type Window { pub readonly mask: Mask, lanes: Row }
+  claim @mask != 0
+  claim every way in 0..32 {
+    @lanes[way] == if has_way(@mask, way) { 0xff } else { 0 }
+  }
 
 pub fn Window.new(mask: Mask) -> Window {
   require mask != 0
+  claim result.mask == mask
 
   var lanes = [u8(0); max_ways]
   for way in 0..max_ways {
@@ -33,6 +55,11 @@ pub fn Window.new(mask: Mask) -> Window {
 }
 
 pub fn Cache.new(geometry: Geometry) -> Cache {
+  claim result.geometry == geometry
+  claim every set in 0..geometry.sets {
+    every way in 0..32 { result.line_at(set, way) == no_line }
+  }
+
   var empty = SetSummary { hashes: [0; max_ways], ages: [0; max_ways] }
   for way in 0..max_ways { empty.ages[way] = u8(way + 1) }
   Cache {
@@ -44,6 +71,17 @@ pub fn Cache.new(geometry: Geometry) -> Cache {
 
 // Reads a line through a window, and says whether that was a hit. Call it from a `simd fn`.
 pub inline fn Cache.access(edit self, line: Line, window: Window) -> Bool {
+  proved require is_within(window.mask, @geometry.ways)
+  claim @geometry == old @geometry
+
+  // Nothing changes outside the window, and nothing but this line is put inside it.
+  claim every set in 0..@geometry.sets {
+    every way in 0..32 {
+      @line_at(set, way) == (old self).line_at(set, way)
+        or (has_way(window.mask, way) and @line_at(set, way) == line)
+    }
+  }
+
   set = @geometry.set_of(line)
   first_slot = set * @geometry.ways
   edit summary = @summaries[set]
@@ -61,7 +99,10 @@ pub inline fn Cache.access(edit self, line: Line, window: Window) -> Bool {
   }
 
   age = greatest_age(summary.ages, window)
+  proof has_lowest_way(lanes_equal_to(summary.ages, age))
   victim = lanes_equal_to(summary.ages, age).trailing_zeros()
+  prove has_way(window.mask, victim) and victim < @geometry.ways
+  proof slots_differ(@geometry, set, victim)
   @lines[first_slot + victim] = line
   summary.hashes[victim] = hash
   make_latest(edit summary.ages, age)
@@ -70,10 +111,42 @@ pub inline fn Cache.access(edit self, line: Line, window: Window) -> Bool {
 
 // Empties some ways in every set. They're then the first to be filled.
 pub simd fn Cache.flush(edit self, mask: Mask) {
+  claim @geometry == old @geometry
+  claim every set in 0..@geometry.sets {
+    every way in 0..32 {
+      @line_at(set, way) == if has_way(mask, way) { no_line } else { (old self).line_at(set, way) }
+    }
+  }
+
   for set in 0..@geometry.sets {
+    invariant every summary in @summaries { is_order(summary.ages) }
+    invariant every each in 0..@geometry.sets {
+      every way in 0..@geometry.ways {
+        @lines[each * @geometry.ways + way]
+          == if each < set and has_way(mask, way) {
+            no_line
+          } else {
+            (old @lines)[each * @geometry.ways + way]
+          }
+      }
+    }
+
     edit ages = @summaries[set].ages
     for way in 0..@geometry.ways {
+      invariant is_order(ages)
+      invariant every each in 0..@geometry.sets {
+        every other in 0..@geometry.ways {
+          @lines[each * @geometry.ways + other]
+            == if (each < set or (each == set and other < way)) and has_way(mask, other) {
+              no_line
+            } else {
+              (old @lines)[each * @geometry.ways + other]
+            }
+        }
+      }
+
       if not has_way(mask, way) { continue }
+      proof slots_differ(@geometry, set, way)
       @lines[set * @geometry.ways + way] = no_line
       make_oldest(edit ages, ages[way])
     }
@@ -83,16 +156,37 @@ pub simd fn Cache.flush(edit self, mask: Mask) {
 // The factor is 2^64 over the golden ratio, so the top byte depends on all of the address.
 inline fn hash_of(line: Line) -> u8 { u8((line *% 0x9e37_79b9_7f4a_7c15) >> 56) }
 
-inline fn lanes_equal_to(row: Row, value: u8) -> Mask { bitmask_x32(way => row[way] == value) }
+inline fn lanes_equal_to(row: Row, value: u8) -> Mask {
+  claim every way in 0..32 { has_way(result, way) == (row[way] == value) }
+
+  bitmask_x32(way => row[way] == value)
+}
 
 inline fn greatest_age(ages: Row, window: Window) -> u8 {
+  proved require is_order(ages)
+  claim any way in 0..32 { has_way(window.mask, way) and ages[way] == result }
+
   var greatest: u8 = 0
-  for way in 0..max_ways { greatest = max(greatest, ages[way] & window.lanes[way]) }
+  for way in 0..max_ways {
+    invariant every each in 0..way {
+      if has_way(window.mask, each) { ages[each] <= greatest }
+    }
+
+    invariant greatest == 0
+      or any each in 0..way { has_way(window.mask, each) and ages[each] == greatest }
+
+    greatest = max(greatest, ages[way] & window.lanes[way])
+  }
+
+  proof has_lowest_way(window.mask)
   greatest
 }
 
 // These two move the way that has the given age to one end of the order.
 inline fn make_latest(edit ages: Row, age: u8) {
+  proved require is_order(ages) and 1 <= age <= oldest
+  claim is_order(ages)
+
   for way in 0..max_ways {
     ages[way] = if ages[way] == age {
       1
@@ -105,6 +199,9 @@ inline fn make_latest(edit ages: Row, age: u8) {
 }
 
 inline fn make_oldest(edit ages: Row, age: u8) {
+  proved require is_order(ages) and 1 <= age <= oldest
+  claim is_order(ages)
+
   for way in 0..max_ways {
     ages[way] = if ages[way] == age {
       oldest
@@ -112,6 +209,16 @@ inline fn make_oldest(edit ages: Row, age: u8) {
       ages[way] - 1
     } else {
       ages[way]
+    }
+  }
+}
+
+// Each way of each set has a slot of its own.
+proof fn slots_differ(geometry: Geometry, set: Int, way: Int) {
+  require 0 <= set < geometry.sets, 0 <= way < geometry.ways
+  claim every each in 0..geometry.sets {
+    every other in 0..geometry.ways {
+      (each * geometry.ways + other == set * geometry.ways + way) == (each == set and other == way)
     }
   }
 }

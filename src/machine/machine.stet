@@ -3,7 +3,7 @@
 import /src/geometry { Geometry, Line }
 import /src/kernel/division { Division }
 import /src/kernel/terms { TaskId }
-import /src/kernel/ways { run_of_ways }
+import /src/kernel/ways { is_within, run_of_ways }
 import ./cache { Cache, Window }
 import ./workload { Generator, Pattern, Workload }
 
@@ -30,11 +30,12 @@ type Core {
 }
 
 pub type Machine {
-  cache: Cache,
+  pub readonly cache: Cache,
   cores: List<Core>,
   epoch_cycles: EpochCycles,
   epochs_run: Size = 0,
 }
+  claim every core in @cores { is_within(core.window.mask, @cache.geometry.ways) }
 
 // At first, every task may use every way.
 pub fn Machine.new(
@@ -43,6 +44,8 @@ pub fn Machine.new(
   epoch_cycles: EpochCycles,
   seed: Int,
 ) -> Machine {
+  claim result.cache.geometry == geometry
+
   window = Window(run_of_ways(0, geometry.ways))
   cores = List.filled_by(workloads.size, task => {
     Core { workload: workloads[task], generator: Generator(task, seed), window }
@@ -54,6 +57,9 @@ pub fn Machine.new(
 // Confines each task to its class's ways. Any way that a task gains or loses is emptied, so that no
 // line is left where its task can't reach it, and the refill is really paid for.
 pub fn Machine.apply(edit self, division: Division) {
+  proved require division.terms.ways == @cache.geometry.ways
+  claim @cache.geometry == old @cache.geometry
+
   var moved: u32 = 0
   for task, edit core in @cores {
     mask = division.mask_of(task)
@@ -66,6 +72,8 @@ pub fn Machine.apply(edit self, division: Division) {
 
 // Runs every task for an epoch, and returns what each did in it. `observe` sees every access.
 pub simd fn Machine.run_epoch(edit self, observe: fn(TaskId, Line)) -> List<Counters> {
+  claim @cache.geometry == old @cache.geometry
+
   for edit core in @cores { core.pattern = core.workload.pattern_in(@epochs_run) }
 
   for start in 0..@epoch_cycles by turn_cycles {
@@ -83,6 +91,9 @@ pub simd fn Machine.run_epoch(edit self, observe: fn(TaskId, Line)) -> List<Coun
 }
 
 inline fn Core.run_until(edit self, end: Int, edit cache: Cache, observe: fn(Line)) {
+  proved require is_within(@window.mask, cache.geometry.ways)
+  claim @window == old @window and cache.geometry == old cache.geometry
+
   pattern = @pattern else {
     @clock = max(@clock, end)
     return
