@@ -1,9 +1,12 @@
 // Runs a scenario on two machines at once: one whose cache is left shared, and one whose cache the
 // manager divides. Each task reads the same sequence of lines on both, at whatever pace it can.
 import parallel
+import ./geometry { no_line }
+import ./kernel/division { Division }
 import ./kernel/manager { Decision, Manager }
 import ./kernel/monitor { Monitor, Sample }
-import ./machine/machine { Counters, Machine }
+import ./kernel/ways { has_way }
+import ./machine/machine { Counters, Machine, changes_hands }
 import ./scenario { Scenario }
 
 // What a task has done so far on each machine.
@@ -16,7 +19,8 @@ pub type Simulation {
   pub readonly manager: Manager,
   pub readonly outcomes: List<Outcome>,
 }
-  claim @divided.cache.geometry.ways == @manager.division.terms.ways
+  // The manager's division is always the one that's in force.
+  claim @divided.obeys(@manager.division)
 
 pub fn Simulation.new(scenario: Scenario) -> Simulation {
   // The manager goes by the scenario's own promises and prices.
@@ -62,7 +66,35 @@ pub fn Simulation.run_epoch(edit self) -> List<Sample> {
 
 // Lets the manager decide the next epoch's division, and puts it in force.
 pub fn Simulation.redivide(edit self, samples: [Sample]) -> Decision {
+  // The ways that are emptied are exactly the ways that were priced.
+  claim every set in 0..@divided.cache.geometry.sets {
+    every way in 0..32 {
+      @divided.cache.line_at(set, way)
+        == if result is :changed(proposal) and has_way(proposal.moved, way) {
+          no_line
+        } else {
+          (old @divided).cache.line_at(set, way)
+        }
+    }
+  }
+
   decision = @manager.end_epoch(samples)
-  if decision is :changed(_) { @divided.apply(@manager.division) }
+  if decision is :changed(_) {
+    @divided.apply(@manager.division)
+    proof moves_agree(old @divided, old @manager.division, @divided, @manager.division)
+  }
+
   decision
+}
+
+// The machine and the manager each work out which ways move, and they find the same ones.
+proof fn moves_agree(machine: Machine, division: Division, later: Machine, next: Division) {
+  require machine.obeys(division), later.obeys(next), division.terms == next.terms
+  claim every way in 0..32 {
+    changes_hands(way, machine.masks(), later.masks()) == has_way(division.moved_ways(next), way)
+  }
+
+  prove every task in 0..division.class_of.size {
+    machine.masks()[task] == division.mask_of(task) and later.masks()[task] == next.mask_of(task)
+  }
 }

@@ -51,6 +51,7 @@ pub fn Manager.end_epoch(edit self, samples: [Sample]) -> Decision {
   claim match result {
     :changed(best) => @division == best.division
       and best.moved == (old @division).moved_ways(@division)
+      and best.cost == best.moved.count_ones() * @tariff.refill
       and best.saving > best.cost
     :kept(best) => @division == old @division and best.saving <= best.cost
   }

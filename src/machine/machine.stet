@@ -1,9 +1,9 @@
 // A machine with one core for each task, and one cache that they share. A task that misses waits,
 // and so makes fewer accesses in an epoch.
-import /src/geometry { Geometry, Line }
+import /src/geometry { Geometry, Line, no_line }
 import /src/kernel/division { Division }
 import /src/kernel/terms { TaskId }
-import /src/kernel/ways { is_within, run_of_ways }
+import /src/kernel/ways { Mask, has_way, is_within, run_of_ways }
 import ./cache { Cache, Window }
 import ./workload { Generator, Pattern, Workload }
 
@@ -37,6 +37,15 @@ pub type Machine {
 }
   claim every core in @cores { is_within(core.window.mask, @cache.geometry.ways) }
 
+// Returns the ways that each task may use.
+pub spec fn Machine.masks(self) -> [Mask] { @cores.map(core => core.window.mask) }
+
+pub spec fn Machine.obeys(self, division: Division) -> Bool {
+  @cache.geometry.ways == division.terms.ways
+    and @masks().size == division.class_of.size
+    and every task, mask in @masks() { mask == division.masks[division.class_of[task]] }
+}
+
 // At first, every task may use every way.
 pub fn Machine.new(
   geometry: Geometry,
@@ -44,7 +53,7 @@ pub fn Machine.new(
   epoch_cycles: EpochCycles,
   seed: Int,
 ) -> Machine {
-  claim result.cache.geometry == geometry
+  claim result.cache.geometry == geometry and result.masks().size == workloads.size
 
   window = Window(run_of_ways(0, geometry.ways))
   cores = List.filled_by(workloads.size, task => {
@@ -58,10 +67,35 @@ pub fn Machine.new(
 // line is left where its task can't reach it, and the refill is really paid for.
 pub fn Machine.apply(edit self, division: Division) {
   proved require division.terms.ways == @cache.geometry.ways
-  claim @cache.geometry == old @cache.geometry
+  proved require division.class_of.size == @masks().size
+  claim @cache.geometry == old @cache.geometry and @obeys(division)
+  claim every set in 0..@cache.geometry.sets {
+    every way in 0..32 {
+      @cache.line_at(set, way)
+        == if changes_hands(way, (old self).masks(), @masks()) {
+          no_line
+        } else {
+          (old @cache).line_at(set, way)
+        }
+    }
+  }
 
   var moved: u32 = 0
   for task, edit core in @cores {
+    invariant @cores.size == old @cores.size
+    invariant every each in 0..task {
+      @cores[each] == Core { ..(old @cores)[each], window: @cores[each].window }
+        and @cores[each].window.mask == division.masks[division.class_of[each]]
+    }
+
+    invariant every each in task..@cores.size { @cores[each] == (old @cores)[each] }
+    invariant every way in 0..32 {
+      has_way(moved, way) == any each in 0..task {
+        has_way((old @cores)[each].window.mask, way)
+          != has_way(division.masks[division.class_of[each]], way)
+      }
+    }
+
     mask = division.mask_of(task)
     moved |= core.window.mask ^ mask
     core.window = Window(mask)
@@ -70,9 +104,15 @@ pub fn Machine.apply(edit self, division: Division) {
   @cache.flush(moved)
 }
 
+pub spec fn changes_hands(way: Int, before: [Mask], after: [Mask]) -> Bool {
+  any task in 0..min(before.size, after.size) {
+    has_way(before[task], way) != has_way(after[task], way)
+  }
+}
+
 // Runs every task for an epoch, and returns what each did in it. `observe` sees every access.
 pub simd fn Machine.run_epoch(edit self, observe: fn(TaskId, Line)) -> List<Counters> {
-  claim @cache.geometry == old @cache.geometry
+  claim @cache.geometry == old @cache.geometry and @masks() == (old self).masks()
 
   for edit core in @cores { core.pattern = core.workload.pattern_in(@epochs_run) }
 
