@@ -2,11 +2,13 @@
 // manager divides. Each task reads the same sequence of lines on both, at whatever pace it can.
 import parallel
 import ./geometry { no_line }
-import ./kernel/division { Division }
+import ./kernel/division { Division, ways_are_private }
 import ./kernel/manager { Decision, Manager }
 import ./kernel/monitor { Monitor, Sample }
+import ./kernel/terms { TaskId }
 import ./kernel/ways { has_way }
-import ./machine/machine { Counters, Machine, changes_hands }
+import ./machine/machine { Counters, Machine, changes_hands, is_confined }
+import ./machine/workload { owner_of }
 import ./scenario { Scenario }
 
 // What a task has done so far on each machine.
@@ -21,6 +23,35 @@ pub type Simulation {
 }
   // The manager's division is always the one that's in force.
   claim @divided.obeys(@manager.division)
+
+// A promised task has its minimum on the machine, and nobody else's data is in those ways.
+pub proof fn promise_is_kept(simulation: Simulation, task: TaskId) {
+  require task < simulation.manager.division.terms.promises.size
+  require simulation.manager.division.terms.promises[task] > 0
+  claim simulation.divided.masks()[task].count_ones()
+    >= simulation.manager.division.terms.promises[task]
+  claim every set in 0..simulation.divided.cache.geometry.sets {
+    every way in 0..32 {
+      line = simulation.divided.cache.line_at(set, way)
+      if has_way(simulation.divided.masks()[task], way) {
+        line == no_line or owner_of(line) == task
+      }
+    }
+  }
+
+  division = simulation.manager.division
+  masks = simulation.divided.masks()
+  prove is_confined(simulation.divided.cache, masks)
+  prove every other in 0..masks.size {
+    if other != task {
+      every way in 0..32 {
+        not (has_way(masks[task], way) and has_way(masks[other], way))
+      }
+    }
+  } by {
+    ways_are_private(division, task, other)
+  }
+}
 
 pub fn Simulation.new(scenario: Scenario) -> Simulation {
   // The manager goes by the scenario's own promises and prices.

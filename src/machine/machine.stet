@@ -5,7 +5,7 @@ import /src/kernel/division { Division }
 import /src/kernel/terms { TaskId }
 import /src/kernel/ways { Mask, has_way, is_within, run_of_ways }
 import ./cache { Cache, Window }
-import ./workload { Generator, Pattern, Workload }
+import ./workload { Generator, Pattern, Workload, owner_of }
 
 // The cores take turns of this many cycles. That's a few dozen accesses, which is close enough to
 // running at once for a cache that holds thousands of lines.
@@ -36,6 +36,19 @@ pub type Machine {
   epochs_run: Size = 0,
 }
   claim every core in @cores { is_within(core.window.mask, @cache.geometry.ways) }
+  claim every task, core in @cores { core.generator.task() == task }
+  // A task's data is only ever in ways that it may use.
+  claim is_confined(@cache, @cores.map(core => core.window.mask))
+
+pub spec fn is_confined(cache: Cache, masks: [Mask]) -> Bool {
+  every set in 0..cache.geometry.sets {
+    every way in 0..32 { may_hold(masks, way, cache.line_at(set, way)) }
+  }
+}
+
+pub spec fn may_hold(masks: [Mask], way: Int, line: Line) -> Bool {
+  line == no_line or has_way(masks.get(owner_of(line)) else 0, way)
+}
 
 // Returns the ways that each task may use.
 pub spec fn Machine.masks(self) -> [Mask] { @cores.map(core => core.window.mask) }
@@ -116,9 +129,22 @@ pub simd fn Machine.run_epoch(edit self, observe: fn(TaskId, Line)) -> List<Coun
 
   for edit core in @cores { core.pattern = core.workload.pattern_in(@epochs_run) }
 
+  spec masks = (old self).masks()
   for start in 0..@epoch_cycles by turn_cycles {
+    invariant @cache.geometry == old @cache.geometry and is_confined(@cache, masks)
+    invariant @cores.size == masks.size
+    invariant every task, core in @cores {
+      core.window.mask == masks[task] and core.generator.task() == task
+    }
+
     end = min(start + turn_cycles, @epoch_cycles)
     for task, edit core in @cores {
+      invariant @cache.geometry == old @cache.geometry and is_confined(@cache, masks)
+      invariant @cores.size == masks.size
+      invariant every id, each in @cores {
+        each.window.mask == masks[id] and each.generator.task() == id
+      }
+
       core.run_until(end, edit @cache, line => observe(task, line))
     }
   }
@@ -133,6 +159,8 @@ pub simd fn Machine.run_epoch(edit self, observe: fn(TaskId, Line)) -> List<Coun
 inline fn Core.run_until(edit self, end: Int, edit cache: Cache, observe: fn(Line)) {
   proved require is_within(@window.mask, cache.geometry.ways)
   claim @window == old @window and cache.geometry == old cache.geometry
+  claim @generator.task() == (old @generator).task()
+  claim only_adds(old cache, cache, @window.mask, @generator.task())
 
   pattern = @pattern else {
     @clock = max(@clock, end)
@@ -141,6 +169,9 @@ inline fn Core.run_until(edit self, end: Int, edit cache: Cache, observe: fn(Lin
 
   var clock = @clock, accesses = 0, misses = 0
   while clock < end {
+    invariant cache.geometry == old cache.geometry and @generator.task() == (old @generator).task()
+    invariant only_adds(old cache, cache, @window.mask, @generator.task())
+
     line = @generator.next_line(pattern)
     observe(line)
     accesses += 1
@@ -153,4 +184,14 @@ inline fn Core.run_until(edit self, end: Int, edit cache: Cache, observe: fn(Lin
 
   @clock = clock
   @counters.add(Counters { accesses, misses })
+}
+
+// Says whether all that's new in the cache is one task's data, in the ways of its mask.
+spec fn only_adds(before: Cache, after: Cache, mask: Mask, task: Int) -> Bool {
+  every set in 0..before.geometry.sets {
+    every way in 0..32 {
+      after.line_at(set, way) == before.line_at(set, way)
+        or (has_way(mask, way) and owner_of(after.line_at(set, way)) == task)
+    }
+  }
 }

@@ -36,23 +36,34 @@ pub fn Workload.pattern_in(self, epoch: Size) -> Pattern? {
   panic("the phases are shorter than their sum")
 }
 
-// All of a task's phases read the same buffer, apart from its stream.
-pub type Generator { rng: random.Rng, buffer: Line, cursor: Int = 0, next_streamed: Line }
+// Each task has 2^52 lines of its own, and streams through the upper half of them.
+pub spec fn owner_of(line: Line) -> Int { line / (1 << 52) }
 
-// Each task has 2^52 lines of its own, and streams through the upper half of them, which is more
-// than the longest run can read. The buffers start in random sets, so that small ones don't pile
-// up.
+// The longest run has 10^15 cycles, so it can't read more lines than this.
+type Streamed = Int where 0 <= it <= 1 << 50
+
+// All of a task's phases read the same buffer, apart from its stream.
+pub type Generator { rng: random.Rng, buffer: Line, cursor: Int = 0, streamed: Streamed = 0 }
+  claim @buffer % (1 << 52) < max_sets and 0 <= @cursor < max_footprint
+
+pub spec fn Generator.task(self) -> Int { owner_of(@buffer) }
+
+// The buffers start in random sets, so that small ones don't pile up.
 pub fn Generator.new(task: TaskId, seed: Int) -> Generator {
+  claim result.task() == task
+
   var rng = random.stream(seed, task)
   buffer = (u64(task) << 52) + u64(rng.below(max_sets))
-  Generator { rng, buffer, next_streamed: buffer + (1 << 51) }
+  Generator { rng, buffer }
 }
 
 pub inline fn Generator.next_line(edit self, pattern: Pattern) -> Line {
+  claim owner_of(result) == @task() == (old self).task()
+
   match pattern {
     :stream => {
-      @next_streamed += 1
-      @next_streamed
+      @streamed += 1
+      @buffer + (1 << 51) + u64(@streamed)
     }
     :cycle(lines) => {
       @cursor = if @cursor + 1 < lines { @cursor + 1 } else { 0 }
