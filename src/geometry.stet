@@ -16,6 +16,7 @@ pub data Geometry { sets: SetCount, ways: WayCount }
 
 pub inline fn Geometry.set_of(self, line: Line) -> Int {
   claim 0 <= result < @sets
+  claim result == line % @sets
 
   Int(line & u64(@sets - 1))
 }
