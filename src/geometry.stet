@@ -20,5 +20,3 @@ pub inline fn Geometry.set_of(self, line: Line) -> Int {
 
   Int(line & u64(@sets - 1))
 }
-
-pub fn Geometry.way_bytes(self) -> Int { @sets * line_bytes }

@@ -15,7 +15,9 @@ data Options {
 
 Options is cli.Cli { scenario as "SCENARIO" }
 
-fn run(scenario: Scenario, explains: Bool) {
+// This can reach no clock, no random numbers but the seed's, and no input, so the same scenario
+// always prints the same report.
+fn run(scenario: Scenario, explains: Bool) uses Stdout {
   names = scenario.names
   var simulation = Simulation(scenario)
   io.write_stdout(report.start(simulation.manager.division, names))

@@ -76,6 +76,9 @@ test "a bad scenario exits with 1, and one that can't be read with 2" with scena
       == CommandResult { exit_code: 1, stderr: "cachediv: line 2: sets has to be a power of two\n" }
     expect run_command("", input: "")
       == CommandResult { exit_code: 1, stderr: "cachediv: there are no tasks\n" }
+    expect run_command("", input: [0xff])
+      == CommandResult { exit_code: 1, stderr: "cachediv: the scenario isn't UTF-8\n" }
+    expect run_command("--fast").exit_code == 2
     expect run_command("x")
       == CommandResult { exit_code: 2, stderr: "cachediv: \"x\": no such file or folder\n" }
     expect run_command("--help").stdout.contains("usage")

@@ -55,7 +55,7 @@ type TaskDraft {
 
 type BadLine { message: Text }
 
-pub fn Scenario.parse(text: Str) -> Scenario {
+pub fn Scenario.parse(text: Str) -> Scenario uses nothing {
   var draft = Draft {}
   for index, line in text.trim_prefix("\u{feff}").lines() {
     (content, _) = line.cut('#')

@@ -94,6 +94,11 @@ test "lines that don't fit together are refused" {
   expect refusal_of("classes 1\ntask a\nminimum 1\nidle\ntask b\nidle").contains("takes 2 classes")
 }
 
+test "the 1,025th task is refused" {
+  tasks = List.filled_by(1024, i => "task t{i}\nidle\n").join("")
+  expect refusal_of("{tasks}task last\nidle") == "2049: there are more than 1024 tasks"
+}
+
 test "a damaged scenario is read or refused, and never causes a panic" (at: u16, byte: u8?) {
   var damaged = copy full_scenario.bytes
   index = Int(at) % damaged.size

@@ -22,3 +22,11 @@ printf 'task composite\n  skewed 3M\n' >> scenario
 "$PROGRAM" scenario > second
 "$PROGRAM" < scenario > third
 cmp second third
+
+# Output that's lost is reported.
+if [ -w /dev/full ]; then
+  code=0
+  "$PROGRAM" scenario > /dev/full 2> errors || code=$?
+  [ "$code" = 3 ]
+  grep -q '^cachediv: the output is incomplete' errors
+fi
