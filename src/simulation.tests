@@ -1,6 +1,7 @@
 import random
 import ./geometry { Line }
 import ./kernel/samples { misses_alone }
+import ./machine/plain { PlainMachine }
 import ./machine/workload { Generator }
 
 // A way of this cache is 1K.
@@ -111,6 +112,29 @@ test "the estimates are the misses that each task would have had alone" (ways: F
     }
 
     _ = simulation.redivide(samples)
+  }
+}
+
+// The plain machine empties the ways that the manager priced, and not those that it works out
+// itself.
+test "both machines hit and miss as plain ones do, through every change" (
+  ways: FewWays,
+  seed: u16,
+) {
+  scenario = random_scenario(ways, seed)
+  task_count = scenario.names.size
+  every_way = u32((1 << ways) - 1)
+  var simulation = Simulation(scenario)
+  var shared = PlainMachine(scenario.geometry, scenario.workloads, scenario.seed)
+  var divided = PlainMachine(scenario.geometry, scenario.workloads, scenario.seed)
+  for epoch in 0..scenario.epochs {
+    masks = List.filled_by(task_count, task => simulation.manager.division.mask_of(task))
+    shared.run_epoch(epoch, scenario.epoch_cycles, List.filled(task_count, every_way))
+    divided.run_epoch(epoch, scenario.epoch_cycles, masks)
+    samples = simulation.run_epoch()
+    expect simulation.outcomes.map(outcome => outcome.shared) == shared.totals
+    expect simulation.outcomes.map(outcome => outcome.divided) == divided.totals
+    if simulation.redivide(samples) is :changed(proposal) { divided.cache.flush(proposal.moved) }
   }
 }
 

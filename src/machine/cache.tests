@@ -1,21 +1,6 @@
 import random
 import /src/kernel/ways { WayCount, run_of_ways }
-
-// The plain version notes when each slot was last used, and searches the slots one at a time.
-type Slot { line: Line?, used_at: Int }
-type PlainCache { sets: List<List<Slot>>, now: Int = 0 }
-
-const empty_slot = Slot { line: none, used_at: 0 }
-
-fn PlainCache.access(edit self, line: Line, first: Int, count: Int) -> Bool {
-  @now += 1
-  edit slots = @sets[Int(line % u64(@sets.size))]
-  allowed = slots[first..first + count]
-  found = allowed.find_where(slot => slot.line == line)
-  chosen = found else allowed.find_min_by(slot => slot.used_at) else panic("no ways")
-  slots[first + chosen] = Slot { line, used_at: @now }
-  found is not none
-}
+import ./plain { PlainCache }
 
 fn hits(edit cache: Cache, lines: [Line], mask: Mask) -> List<Bool> {
   lines.map(line => cache.access(line, Window.new(mask)))
@@ -48,10 +33,11 @@ test "lines with the same hash are told apart" {
   expect hits(edit cache, twins[..4], 0b1111) == [true, true, true, true]
 }
 
-// Two tasks read their own lines on each side of a boundary, which moves now and then.
+// Two tasks read their own lines on each side of a boundary, which moves now and then. Any of
+// the ways may be emptied then.
 test "it hits and misses as the plain version does" (ways: WayCount, seed: u16) {
   var cache = Cache.new(Geometry { sets: 2, ways })
-  var plain = PlainCache { sets: List.filled(2, List.filled(ways, empty_slot)) }
+  var plain = PlainCache(Geometry { sets: 2, ways })
   var rng = random.new(seed), boundary = 0
   for _ in 0..4 {
     for _ in 0..150 {
@@ -59,14 +45,13 @@ test "it hits and misses as the plain version does" (ways: WayCount, seed: u16) 
       (first, count) = if is_low { (0, boundary) } else { (boundary, ways - boundary) }
       line = u64(rng.below(3 * count) + if is_low { 1000 } else { 0 })
       window = Window.new(run_of_ways(first, count))
-      expect cache.access(line, window) == plain.access(line, first, count)
+      expect cache.access(line, window) == plain.access(line, window.mask)
     }
 
-    // The two versions may keep a line in different ways, so a whole side is flushed.
     next = rng.below(ways)
-    kept = min(boundary, if next >= boundary { next } else { 0 })
-    cache.flush(run_of_ways(kept, ways - kept))
-    for edit slots in plain.sets { slots[kept..].fill(empty_slot) }
+    emptied = u32(rng.below(1 << ways))
+    cache.flush(emptied)
+    plain.flush(emptied)
     boundary = next
   }
 }
