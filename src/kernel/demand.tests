@@ -46,3 +46,14 @@ test "one miss in each epoch isn't rounded away" {
   for _ in 0..10 { demand.learn(exact_sample([flat(1)])) }
   expect shared_stalls([0], [demand])[3] == 255
 }
+
+test "a sample is scaled to all of the task's accesses, even if that's not a whole multiple" {
+  var demand = Demand(10)
+  demand.learn(Sample { misses_by_set: [flat(400), flat(200)], seen: 800, accesses: 2000 })
+  expect shared_stalls([0], [demand])[3] == 1500 * 10 / 2
+}
+
+test "a share of a way counts at the top of the largest cache too" {
+  stalls = shared_stalls([0, 1], [looping(1000, fits_in: 25), streaming(250)])
+  expect stalls[30..] == [1000 + 250, 250 + 250, 250]
+}

@@ -30,3 +30,11 @@ test "the classes are reordered if that moves fewer ways" {
   expect current.moved_ways(in_task_order(terms, [6, 5, 1])).count_ones() == 10
   expect current.moved_ways(next).count_ones() == 7
 }
+
+test "only a group that's a class already holds any ways" {
+  current =
+    Division.of(Terms.new(8, 3, [0, 0, 0, 0]), [2, 5, 1], [0, 1, 1, 2]) else panic("refused")
+  demands = List.filled(4, streaming(9))
+  groups = [Group([0], demands), Group([1], demands), Group([2, 3], demands)]
+  expect held_masks(groups, current) == [0b11, 0, 0]
+}

@@ -74,6 +74,34 @@ test "tasks aren't regrouped for a saving that resizing gives too, even if refil
     is :changed(Proposal { saving: 5000, moved: 0b0011_0000, .. })
 }
 
+// The claims take the predicted stalls on trust. Here they're worked out from the samples instead.
+test "for tasks that don't share, a saving is the misses avoided times their penalties" (
+  counts: [[u8; 33]; 2],
+  penalties: [Penalty; 2],
+  horizon: Epochs,
+  first_minimum: u8,
+) {
+  terms = Terms.new(32, 2, [Int(first_minimum) % 32, 0])
+  var manager = Manager(terms, Tariff { refill: 3, horizon }, penalties)
+  before = manager.division
+  curves = counts.map(each => {
+    misses = each.sorted().reversed()
+    curve_of(ways => 2 * Int(misses[ways]))
+  })
+
+  proposal = match manager.decide(curves) {
+    :changed(best) | :kept(best) => best
+  }
+
+  var saved = 0
+  for task, curve in curves {
+    (had, gets) = (before.mask_of(task).count_ones(), proposal.division.mask_of(task).count_ones())
+    saved += (curve[had] - curve[gets]) / 2 * penalties[task]
+  }
+
+  expect proposal.saving == saved * horizon
+}
+
 // Runs a manager on random curves, and looks at each division from each task's side.
 fn expect_sound_divisions(terms: Terms, edit rng: random.Rng) {
   (ways, promises, task_count) = (terms.ways, terms.promises, terms.task_count())
