@@ -1,3 +1,7 @@
+import random
+import ./kernel/samples { cliff, exact_sample }
+import ./kernel/terms { Terms }
+
 fn change_from(before: Int, after: Int) -> Text {
   speed_change(Outcome {
     shared: Counters { accesses: before },
@@ -12,4 +16,33 @@ test "a change in speed has a sign, unless it rounds to nothing" {
 
 test "a task that never ran has no miss rate and no speed" {
   expect miss_rate(Counters {}) == "-" and change_from(0, 0) == "-"
+}
+
+test "each class is printed with its own mask and all of its tasks" (ways: WayCount, seed: u16) {
+  var rng = random.new(seed), sizes = List<WayCount>()
+  while sizes.sum() < ways { sizes.push(rng.between(1, ways - sizes.sum())) }
+  var class_of: List<Size> = List.filled_by(sizes.size + 3, task => task % sizes.size)
+  rng.shuffle(edit class_of)
+  terms = Terms.new(ways, sizes.size, List.filled(class_of.size, 0))
+  division = Division.of(terms, sizes, class_of) else panic("refused")
+
+  text = classes(division, List.filled_by(class_of.size, task => "t{task}"))
+  rows = text.lines()
+  expect rows.size == 1 + sizes.size
+  for class, size in sizes {
+    below = sizes[..class].sum()
+    digits = (((1 << size) - 1) << below).to_radix(16, (ways + 3) / 4)
+    drawing = ".".repeat(ways - below - size) + "#".repeat(size) + ".".repeat(below)
+    var expected = "{class} 0x{digits} {drawing} {size}"
+    for task, own in class_of {
+      if own == class { expected.add(" t{task}") }
+    }
+
+    expect rows[1 + class].words().list().join(" ") == expected
+  }
+}
+
+test "an estimate of no misses is printed as 0, and not as unknown" {
+  text = estimates(1, [exact_sample([cliff(7, fits_in: 2)])], ["a"], 3)
+  expect text == "Estimated misses in epoch 1:\n  ways  1  2  3\n  a     7  0  0\n\n"
 }

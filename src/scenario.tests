@@ -55,6 +55,12 @@ test "every setting and phase is read" {
   }
 }
 
+test "the defaults are those in README.md" {
+  machine = "ways 16\nsets 2048\nclasses 4\nsampled 32\nepochs 40\ncycles 10000000\n"
+  rest = "refill 409600\nhorizon 4\nseed 1\ntask a\nminimum 0\nwork 40\npenalty 200\nidle"
+  expect Scenario.parse("task a\nidle") == Scenario.parse(machine + rest)
+}
+
 test "the sampled sets and the refill follow the number of sets, unless they're given" {
   scenario = Scenario.parse("sets 4\ntask a\nstream")
   expect scenario.sampled_sets == 4 and scenario.tariff.refill == 800
