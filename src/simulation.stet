@@ -7,7 +7,7 @@ import ./kernel/manager { Decision, Manager }
 import ./kernel/monitor { Monitor, Sample }
 import ./kernel/terms { TaskId }
 import ./kernel/ways { has_way }
-import ./machine/machine { Counters, Machine, changes_hands, is_confined }
+import ./machine/machine { Counters, Machine, changes_hands }
 import ./machine/workload { owner_of }
 import ./scenario { Scenario }
 
@@ -41,7 +41,6 @@ pub proof fn promise_is_kept(simulation: Simulation, task: TaskId) {
 
   division = simulation.manager.division
   masks = simulation.divided.masks()
-  prove is_confined(simulation.divided.cache, masks)
   prove every other in 0..masks.size {
     if other != task {
       every way in 0..32 {

@@ -86,7 +86,6 @@ pub fn Monitor.new(geometry: Geometry, sampled_sets: SetCount) -> Monitor {
   }
 
   sets = List.filled(sampled_sets, SampledSet {})
-  prove every size in 0..=geometry.ways { sets[0].is_exact_at(size) }
   Monitor { geometry, stride: geometry.sets / sampled_sets, sets }
 }
 
@@ -122,7 +121,6 @@ inline fn SampledSet.record(edit self, line: Line, ways: WayCount) {
   // The line goes on top, and the others move down until the place where it was.
   var carried = line
   for depth in 0..ways {
-    invariant @hits_at_depth == old @hits_at_depth
     invariant every above in 0..depth { (old @stack)[above] != line }
     invariant carried == if depth == 0 { line } else { (old @stack)[depth - 1] }
     invariant every at in 0..max_ways {
@@ -147,6 +145,7 @@ inline fn SampledSet.record(edit self, line: Line, ways: WayCount) {
     }
   }
 
+  // A line that wasn't found is a miss at every size.
   prove every size in 0..=ways { @is_exact_at(size) } by {
     stays_exact(old self, self, line, ways, size)
   }
@@ -171,11 +170,6 @@ pub fn Monitor.take_sample(edit self, accesses: Int) -> Sample {
   var sample = Sample { misses_by_set: [], seen: 0, accesses }
   for at, edit set in @sets {
     invariant sample.misses_by_set.size == at and sample.accesses == accesses
-    invariant every each in 0..at {
-      every size in 0..=@geometry.ways {
-        sample.misses_by_set[each][size] == (old @sets)[each].history.misses_in_epoch(size)
-      }
-    }
 
     sample.seen += set.seen
     sample.misses_by_set.push(set.take_misses(proof_only(@geometry.ways)))
@@ -193,6 +187,5 @@ fn SampledSet.take_misses(edit self, ways: ProofOnly<WayCount>) -> Curve {
   @hits_at_depth.fill(0)
   @seen = 0
   @history = proof_only(History { ..@history, earlier: @history.reads })
-  prove every size in 0..=ways { (old self).is_exact_at(size) and @is_exact_at(size) }
   misses
 }

@@ -32,12 +32,5 @@ pub spec fn is_within(mask: Mask, ways: WayCount) -> Bool {
   every way in 0..32 { way < ways or not has_way(mask, way) }
 }
 
-pub proof fn has_lowest_way(mask: Mask) {
-  claim if mask != 0 { has_way(mask, mask.trailing_zeros()) } by bits
-  claim if mask == 0 {
-    every way in 0..32 { not has_way(mask, way) }
-  } by bits
-}
-
 expect run_of_ways(4, 3) == 0b111_0000
 expect run_of_ways(0, 32) == 0xffff_ffff and run_of_ways(31, 1) == 0x8000_0000

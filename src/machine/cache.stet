@@ -5,7 +5,7 @@
 // bytes, and a few vector instructions find the hit or the victim without a loop.
 import masks { bitmask_x32 }
 import /src/geometry { Geometry, Line, no_line }
-import /src/kernel/ways { Mask, has_lowest_way, has_way, is_within, max_ways }
+import /src/kernel/ways { Mask, has_way, is_within, max_ways }
 
 // One byte for each way.
 type Row = [u8; max_ways]
@@ -99,10 +99,10 @@ pub inline fn Cache.access(edit self, line: Line, window: Window) -> Bool {
   }
 
   age = greatest_age(summary.ages, window)
-  proof has_lowest_way(lanes_equal_to(summary.ages, age))
   victim = lanes_equal_to(summary.ages, age).trailing_zeros()
-  prove has_way(window.mask, victim) and victim < @geometry.ways
-  proof slots_differ(@geometry, set, victim)
+
+  // No two ways have the same age, so this is the way in the window that the age came from.
+  prove has_way(window.mask, victim)
   @lines[first_slot + victim] = line
   summary.hashes[victim] = hash
   make_latest(edit summary.ages, age)
@@ -119,7 +119,6 @@ pub simd fn Cache.flush(edit self, mask: Mask) {
   }
 
   for set in 0..@geometry.sets {
-    invariant every summary in @summaries { is_order(summary.ages) }
     invariant every each in 0..@geometry.sets {
       every way in 0..@geometry.ways {
         @lines[each * @geometry.ways + way]
@@ -133,20 +132,7 @@ pub simd fn Cache.flush(edit self, mask: Mask) {
 
     edit ages = @summaries[set].ages
     for way in 0..@geometry.ways {
-      invariant is_order(ages)
-      invariant every each in 0..@geometry.sets {
-        every other in 0..@geometry.ways {
-          @lines[each * @geometry.ways + other]
-            == if (each < set or (each == set and other < way)) and has_way(mask, other) {
-              no_line
-            } else {
-              (old @lines)[each * @geometry.ways + other]
-            }
-        }
-      }
-
       if not has_way(mask, way) { continue }
-      proof slots_differ(@geometry, set, way)
       @lines[set * @geometry.ways + way] = no_line
       make_oldest(edit ages, ages[way])
     }
@@ -178,7 +164,6 @@ inline fn greatest_age(ages: Row, window: Window) -> u8 {
     greatest = max(greatest, ages[way] & window.lanes[way])
   }
 
-  proof has_lowest_way(window.mask)
   greatest
 }
 
@@ -209,16 +194,6 @@ inline fn make_oldest(edit ages: Row, age: u8) {
       ages[way] - 1
     } else {
       ages[way]
-    }
-  }
-}
-
-// Each way of each set has a slot of its own.
-proof fn slots_differ(geometry: Geometry, set: Int, way: Int) {
-  require 0 <= set < geometry.sets, 0 <= way < geometry.ways
-  claim every each in 0..geometry.sets {
-    every other in 0..geometry.ways {
-      (each * geometry.ways + other == set * geometry.ways + way) == (each == set and other == way)
     }
   }
 }

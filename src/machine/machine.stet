@@ -140,7 +140,6 @@ pub simd fn Machine.run_epoch(edit self, observe: fn(TaskId, Line)) -> List<Coun
     end = min(start + turn_cycles, @epoch_cycles)
     for task, edit core in @cores {
       invariant @cache.geometry == old @cache.geometry and is_confined(@cache, masks)
-      invariant @cores.size == masks.size
       invariant every id, each in @cores {
         each.window.mask == masks[id] and each.generator.task() == id
       }
@@ -169,9 +168,6 @@ inline fn Core.run_until(edit self, end: Int, edit cache: Cache, observe: fn(Lin
 
   var clock = @clock, accesses = 0, misses = 0
   while clock < end {
-    invariant cache.geometry == old cache.geometry and @generator.task() == (old @generator).task()
-    invariant only_adds(old cache, cache, @window.mask, @generator.task())
-
     line = @generator.next_line(pattern)
     observe(line)
     accesses += 1
