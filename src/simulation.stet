@@ -79,6 +79,8 @@ pub fn Simulation.run_epoch(edit self) -> List<Sample> {
     sample.accesses == @outcomes[task].divided.accesses - (old @outcomes)[task].divided.accesses
   }
 
+  claim @manager == old @manager
+
   (shared, divided) = parallel.both_complete(
     () => @shared.run_epoch((_, _) => {}),
     () => @divided.run_epoch((task, line) => @monitors[task].observe(line)),
@@ -96,6 +98,10 @@ pub fn Simulation.run_epoch(edit self) -> List<Sample> {
 
 // Lets the manager decide the next epoch's division, and puts it in force.
 pub fn Simulation.redivide(edit self, samples: [Sample]) -> Decision {
+  claim @manager.division.terms == old @manager.division.terms
+    and @manager.tariff == old @manager.tariff
+  claim @manager.penalties() == (old @manager).penalties()
+
   // The ways that are emptied are exactly the ways that were priced.
   claim every set in 0..@divided.cache.geometry.sets {
     every way in 0..32 {
