@@ -12,7 +12,8 @@
 ## What must always hold
 1. Every class holds one unbroken run of ways, and never an empty one.
 2. Every way of the cache belongs to exactly one class, and no mask names a way that isn't there.
-3. Every task is in exactly one class, and no more classes are used than the hardware has.
+3. Every task is in exactly one class, every class has a task, and no more classes are used than the
+   hardware has.
 4. A task that was promised some ways always has at least that many, and nobody else can put data
    in them. A promise that can't be kept is refused at the start.
 5. The division changes only when the predicted saving is more than the stated cost of refilling
@@ -29,6 +30,8 @@
   price that the manager goes by.
 - A minimum is a number of ways and not a place, so a promised task's run may be moved. It keeps its
   minimum while it's idle.
+- Of the changes that it tries, the manager takes the one that gains the most after its refill. It
+  regroups tasks only if that gains more than resizing their present classes.
 - Ways that nobody would gain from stay where they are.
 - Tasks are grouped only if they can't each have a class and a way. The manager may then use fewer
   classes than there are.

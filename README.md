@@ -84,22 +84,46 @@ about 3 seconds. Sampling 1,024 sets as well makes that 3 minutes and 1 GB.
 
 ## What's proved
 
-- In every division, each class holds a contiguous, nonempty run of ways, the runs cover the cache
-  exactly once, and each task is in one of no more classes than the hardware has. A promised task
-  has at least its minimum, in a class of its own. These rules are checked on every division that's
-  proposed, and the check is proved to let through just those that keep them. That the policy never
-  proposes one that fails it, which would stop the program, is only tested.
-- The lookahead hands out exactly the cache's ways, and gives each class at least its floor.
-- The manager changes its division only when the predicted saving over the horizon exceeds the
-  stated cost of the ways that move, which are exactly those that some task gains or loses. The
-  prediction itself is only tested.
+- **Divisions.** Each class holds a contiguous, nonempty run of ways and has at least one task, the
+  runs cover the cache exactly once, and each task is in one of no more classes than the hardware
+  has. A promised task has at least its minimum, in a class of its own.
+- **The policy never proposes a division that breaks those rules,** for any number of tasks and
+  classes and any estimates. Each proposal is still checked as the program runs. How good it is, is
+  only tested.
+- **Promises hold on the machine.** The divided machine always has the manager's masks. An access
+  changes no line outside its task's mask, and a promised task's ways never hold another task's
+  data. Which of its own lines a task loses on a miss is only tested.
+- **A change has to pay.** The division changes only when the predicted saving over the horizon
+  exceeds the stated cost of the ways that move, which are exactly those that some task gains or
+  loses. Of the proposals that it tries, the manager goes by one that gains the most after its
+  refill, and takes it whenever it pays. It has the scenario's prices and each task's own penalty.
+  The prediction itself, and which proposals are tried, are only tested.
+- **A change empties exactly the ways that were priced,** and keeping the division empties none.
+- **The monitor is exact for the sets that it samples.** At every size up to the cache's, it counts
+  the misses that a plain cache would have had on the reads that it was shown. Each sample carries
+  its own task's number of accesses on the divided machine. That the monitor is shown each of those
+  accesses, and the sums that scale a sample up to the whole cache, are only tested.
+
+The proofs trust Stet's libraries, and take the two machines' threads to give a plain loop's result.
+They start from a scenario that has been read, and stop before the report is printed.
+
+The compiler also checks that a run uses nothing but its scenario and standard output, so no clock
+or outside randomness can change the report.
 
 ## What's only tested
 
-- The cache hits and misses as a plain one does, and the machine obeys the manager's masks, so a
-  neighbor can't push out a promised task's data.
-- The monitor is exact for the sets that it samples, and close for the whole cache.
+- Whole runs hit and miss exactly as a plain machine does, through every change of division, and
+  their estimates are what each task would have missed alone. Those are small random scenarios.
+- A sample of the sets is close for the whole cache.
+- A predicted saving is compared with what the machine then saves, on eight steady workloads. Six
+  are within 1%. In the other two, random reads shared a class with a stream, and the prediction is
+  12% and 16% too high.
+- Minimums are refused only if no layout could keep them, for up to three tasks and five ways.
 - The choice of groups, sizes and order, the generated accesses, the reading of scenarios and the
-  printed report, which is the same on every run.
+  printed report.
 
-Overflow and indexing are checked at run time wherever they aren't proved safe.
+## What's checked at run time
+
+Overflow and indexing are checked wherever they aren't proved safe, as in the predictions. So is a
+stream's staying inside its own task's addresses, which the longest run is too short to leave. A
+check that failed would stop the program.
