@@ -42,9 +42,18 @@ pub spec fn owner_of(line: Line) -> Int { line / (1 << 52) }
 // The longest run has 10^15 cycles, so it can't read more lines than this.
 type Streamed = Int where 0 <= it <= 1 << 50
 
+// These ranges keep overflow tests out of the machine's inner loop.
+type BufferStart = Line where it < 1 << 62
+type Cursor = Int where 0 <= it < max_footprint
+
 // All of a task's phases read the same buffer, apart from its stream.
-pub type Generator { rng: random.Rng, buffer: Line, cursor: Int = 0, streamed: Streamed = 0 }
-  claim @buffer % (1 << 52) < max_sets and 0 <= @cursor < max_footprint
+pub type Generator {
+  rng: random.Rng,
+  buffer: BufferStart,
+  cursor: Cursor = 0,
+  streamed: Streamed = 0,
+}
+  claim @buffer % (1 << 52) < max_sets
 
 pub spec fn Generator.task(self) -> Int { owner_of(@buffer) }
 
