@@ -44,6 +44,14 @@ test "many small tasks aren't each given a way that the renderer needs" {
   expect render.divided.accesses > 3 * render.shared.accesses
 }
 
+// Only three ways aren't promised, so the large loop can never fit, and belongs with the stream.
+test "a loop is rescued in the ways that a promise leaves" {
+  loops = "task small\nloop 2K\ntask large\nloop 4K\n"
+  result = run("epochs 10\nclasses 3\n{loops}task b\nstream\ntask render\nminimum 5\nloop 5K")
+  small = result.outcomes[0].divided
+  expect 10 * small.misses < small.accesses
+}
+
 test "nothing moves if a refill is too dear" {
   expect run("epochs 6\nrefill 1000000\ntask render\nloop 6K\n{converter}").changes == 0
 }
