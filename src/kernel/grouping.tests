@@ -1,4 +1,6 @@
+import random
 import ./samples { looping, streaming }
+import ./terms { Promise }
 
 fn tasks_of(terms: Terms, demands: [Demand]) -> List<List<List<TaskId>>> {
   groupings(terms, demands).map(groups => groups.map(group => group.tasks))
@@ -25,4 +27,21 @@ test "tasks are also grouped when the ways run out" {
 test "tasks that nothing is known about are spread over the classes" {
   first = tasks_of(Terms.new(8, 3, List.filled(6, 0)), List.filled(6, streaming(0)))[0]
   expect first.map(tasks => tasks.size) == [2, 2, 2]
+}
+
+// Promised ways are out of everyone else's reach, so what a task could do in them is beside the
+// point.
+test "beside promises, tasks are grouped as in a cache of just the other ways" (seed: u16) {
+  var rng = random.new(seed)
+  (ways, classes, task_count) = (rng.between(2, 12), rng.between(2, 4), rng.between(3, 7))
+  minimums: List<Promise> = List.filled_by(rng.between(1, 2), _ => rng.between(1, 10))
+  demands = List.filled_by(task_count + minimums.size, _ => {
+    looping(rng.between(1, 2000), fits_in: rng.between(1, 20))
+  })
+
+  small = Terms.new(ways, classes, List.filled(task_count, 0))
+  large = Terms.new(ways + minimums.sum(), classes + minimums.size, small.promises + minimums)
+
+  expect tasks_of(large, demands).map(groups => groups.filter(tasks => tasks[0] < task_count))
+    == tasks_of(small, demands)
 }
