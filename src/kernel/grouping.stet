@@ -99,7 +99,7 @@ pub fn groupings(terms: Terms, demands: [Demand]) -> List<List<Group>> {
   }
 
   // Merging as the tasks are added keeps the number of pairs small, however many tasks there are.
-  var pool = Pool { cache_ways: terms.ways }
+  var pool = Pool { ways: unpromised_ways(terms) }
   spec singles = others
   for at, group in take others {
     invariant every task: Int { times_in(pool.groups, task) == times_in(singles[..at], task) }
@@ -133,11 +133,14 @@ pub fn groupings(terms: Terms, demands: [Demand]) -> List<List<Group>> {
 // Returns how many classes the tasks with no promise can have. Each needs a way, too.
 fn room_for_others(terms: Terms) -> Int {
   classes = terms.classes - terms.promises.count(promise => promise > 0)
-  min(classes, terms.ways - terms.promises.sum())
+  min(classes, unpromised_ways(terms))
 }
 
-// Groups that may be merged, and what would come of merging each pair of them.
-type Pool { cache_ways: WayCount, groups: List<Group> = [], mergers: List<Merger> = [] }
+fn unpromised_ways(terms: Terms) -> Int { terms.ways - terms.promises.sum() }
+
+// Groups that may be merged, and what would come of merging each pair of them. `ways` is the most
+// that they can have between them.
+type Pool { ways: WayCount, groups: List<Group> = [], mergers: List<Merger> = [] }
   claim every task: Int { times_in(@groups, task) <= 1 }
   claim every merger in @mergers {
     merger.pair[0] != merger.pair[1]
@@ -160,7 +163,7 @@ fn Pool.add(edit self, take group: Group, demands: [Demand]) {
   prove times_in(@groups, group.tasks[0]) == 0
   for other in @groups {
     merged = Group(tasks_of_both(other, group), demands)
-    harm = harm_of_sharing(other.stalls, group.stalls, merged.stalls, @cache_ways)
+    harm = harm_of_sharing(other.stalls, group.stalls, merged.stalls, @ways)
     pair = [other.tasks[0], group.tasks[0]]
     @mergers.push(Merger { pair, size: merged.tasks.size, stalls: merged.stalls, harm })
   }
@@ -206,10 +209,10 @@ fn tasks_of_both(first: Group, second: Group) -> List<TaskId> {
 }
 
 // Returns how much more two groups would stall by sharing some ways than by dividing them as well
-// as possible. It isn't known yet how many they'll get, so this adds up every size.
-fn harm_of_sharing(first: Curve, second: Curve, merged: Curve, cache_ways: WayCount) -> Int {
+// as possible. It isn't known yet how many they'll get, so this adds up every size that they could.
+fn harm_of_sharing(first: Curve, second: Curve, merged: Curve, most_ways: WayCount) -> Int {
   var harm = 0
-  for ways in 1..=cache_ways {
+  for ways in 1..=most_ways {
     var divided = first[0] + second[ways]
     for share in 1..=ways { divided = min(divided, first[share] + second[ways - share]) }
     harm += merged[ways] - divided
