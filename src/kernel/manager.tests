@@ -36,6 +36,14 @@ test "the ways go to the task whose misses cost more" {
   expect manager.division.mask_of(1).count_ones() == 7
 }
 
+// Each task starts with four ways, and the loop would save 5,000 cycles in seven.
+test "ways are taken from the stream next door, without shifting the other streams" {
+  tariff = Tariff { refill: 1000, horizon: 1 }
+  var manager = Manager(Terms.new(16, 4, [0, 0, 0, 0]), tariff, [10, 10, 10, 10])
+  expect manager.decide([cliff(1000, fits_in: 7), flat(900), flat(900), flat(900)])
+    is :changed(Proposal { saving: 5000, moved: 0b0111_0000, .. })
+}
+
 test "a task that starts to stream is moved in with the other stream" {
   var manager = Manager(Terms.new(12, 2, [0, 0, 0]), Tariff { refill: 1, horizon: 1 }, [1, 1, 1])
   (loops, streams) = (cliff(1000, fits_in: 5), flat(9000))
