@@ -1,5 +1,8 @@
+import random
 import ./demand { Demand }
+import ./grouping { groupings, present_groups }
 import ./samples { looping, streaming }
+import ./terms { Promise }
 
 fn each_alone(demands: [Demand]) -> List<Group> {
   List.filled_by(demands.size, task => Group([task], demands))
@@ -37,4 +40,67 @@ test "only a group that's a class already holds any ways" {
   demands = List.filled(4, streaming(9))
   groups = [Group([0], demands), Group([1], demands), Group([2, 3], demands)]
   expect held_masks(groups, current) == [0b11, 0, 0]
+}
+
+// Returns every list of `count` sizes that add up to `ways`.
+fn all_sizes(count: Int, ways: Int) -> List<List<WayCount>> {
+  if count == 1 { return [[ways]] }
+  var found = List<List<WayCount>>()
+  for size in 1..=ways - count + 1 {
+    for rest in all_sizes(count - 1, ways - size) { found.push(rest + [size]) }
+  }
+
+  found
+}
+
+// Tries every size for groups in this order, and returns the fewest ways that have to move for each
+// to do as well as it does in `next`.
+fn fewest_moved(current: Division, next: Division, order: [Group]) -> Int {
+  class_of: List<Size> = List.filled_by(current.class_of.size, task => {
+    order.find_where(group => group.tasks.has(task)) else panic("no group")
+  })
+
+  var fewest = current.terms.ways
+  for sizes in all_sizes(order.size, current.terms.ways) {
+    rival = Division.of(current.terms, sizes, class_of) else continue
+    if order.all(group => stalls_in(rival, group) <= stalls_in(next, group)) {
+      fewest = min(fewest, current.moved_ways(rival).count_ones())
+    }
+  }
+
+  fewest
+}
+
+fn stalls_in(division: Division, group: Group) -> Int {
+  group.stalls[division.mask_of(group.tasks[0]).count_ones()]
+}
+
+test "no sizes that are as good move fewer ways, even if a class is put elsewhere" (seed: u16) {
+  var rng = random.new(seed)
+  (ways, classes, task_count) = (rng.between(7, 11), rng.between(3, 5), rng.between(3, 6))
+  promises: List<Promise> =
+    List.filled_by(task_count, task => if task == 0 { rng.below(3) } else { 0 })
+  terms = Terms.new(ways, classes, promises)
+  [earlier, demands] = List.filled_by(2, _ => {
+    List.filled_by(task_count, _ => looping(rng.between(1, 900), fits_in: rng.below(6)))
+  }) else panic("two epochs")
+
+  current = lay_out(terms, groupings(terms, earlier)[0], none)
+  present = present_groups(current, demands)
+  var tried = [present] + groupings(terms, demands)
+  for at, edit groups in tried {
+    rng.shuffle(edit groups)
+    next = lay_out(terms, groups, current)
+    moved = current.moved_ways(next).count_ones()
+    if at == 0 { expect moved <= fewest_moved(current, next, present) }
+
+    chosen = present_groups(next, demands)
+    for from in 0..chosen.size {
+      for to in 0..chosen.size {
+        var order = copy chosen
+        order.insert(to, order.remove(from))
+        expect moved <= fewest_moved(current, next, order)
+      }
+    }
+  }
 }
