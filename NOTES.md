@@ -32,7 +32,8 @@
   minimum while it's idle.
 - Of the changes that it tries, the manager takes the one that gains the most after its refill. It
   regroups tasks only if that gains more than resizing their present classes.
-- Ways that nobody would gain from stay where they are.
+- Ways that nobody would gain from go wherever the fewest ways have to move, so a class that grows
+  may take all that its neighbor can spare. If that leaves a choice, the classes are made even.
 - Tasks are grouped only if they can't each have a class and a way. The manager may then use fewer
   classes than there are.
 - The latest epoch counts for half of a prediction, the one before it for a quarter, and so on.

@@ -72,7 +72,8 @@ The manager is in src/kernel/, and the simulated hardware in src/machine/. After
 2. **demand, grouping:** if classes run out, the tasks that would harm each other least share one.
 3. **lookahead:** after the minimums, ways go to whichever class gains the most cycles per way,
    looking past the sizes at which it gains nothing.
-4. **layout:** the runs are put in an order that moves few ways.
+4. **layout, spare:** the runs are put in order, and ways that nobody would gain from are shared
+   out, so that few ways move.
 5. **manager:** the new division is used only if its saving exceeds the cost of the refill.
 
 These are heuristics. Tasks that only just fit in the cache together can be slower in whole ways

@@ -17,6 +17,14 @@ test "a promise is given before any gain is weighed" {
   expect lay_out(Terms.new(8, 2, [6, 0]), groups, none).masks == [0b0011_1111, 0b1100_0000]
 }
 
+test "ways that nobody gains from stay where they are, or else are spread evenly" {
+  current = in_task_order(Terms.new(8, 2, [0, 0]), [2, 6])
+  expect lay_out(current.terms, each_alone(List.filled(2, streaming(7))), current) == current
+  terms = Terms.new(8, 3, [0, 0, 0])
+  expect lay_out(terms, each_alone(List.filled(3, streaming(0))), none)
+    == in_task_order(terms, [3, 3, 2])
+}
+
 test "a division that still suits is laid out as it was, whatever the order of the groups" {
   terms = Terms.new(8, 3, [0, 0, 0])
   current = in_task_order(terms, [1, 5, 2])

@@ -1,7 +1,7 @@
 import ./curve { curve_of }
 
-fn bidder(stalls_at: fn(Int) -> Int, floor: WayCount = 1, held: Int = 0) -> Bidder {
-  Bidder { stalls: curve_of(stalls_at), floor, held }
+fn bidder(stalls_at: fn(Int) -> Int, floor: WayCount = 1) -> Bidder {
+  Bidder { stalls: curve_of(stalls_at), floor }
 }
 
 test "a stream is left with one way" {
@@ -24,9 +24,8 @@ test "a floor is given even to a class that gains nothing" {
   expect divide_ways([bidder(_ => 0, floor: 5), bidder(ways => 100 - ways)], 8) == [5, 3]
 }
 
-test "ways that nobody gains from stay where they are, or else are spread evenly" {
-  expect divide_ways([bidder(_ => 7, held: 2), bidder(_ => 7, held: 6)], 8) == [2, 6]
-  expect divide_ways([bidder(_ => 0), bidder(_ => 0), bidder(_ => 0)], 8) == [3, 3, 2]
+test "ways that nobody gains from are left over" {
+  expect divide_ways([bidder(_ => 7), bidder(ways => max(3 - ways, 0))], 8) == [1, 3]
 }
 
 test "if each further way gains less, no division is better" (gains: [[u8; 7]; 3]) {
