@@ -112,3 +112,24 @@ test "no sizes that are as good move fewer ways, even if a class is put elsewher
     }
   }
 }
+
+// Task 3 grows by five ways into the stream below it. Task 0 swaps places with the other stream,
+// which moves seven.
+test "one class after another is put elsewhere, for as long as that moves fewer ways" {
+  terms = Terms.new(24, 6, List.filled(6, 0))
+  current = in_task_order(terms, [1, 5, 6, 1, 5, 6])
+  half = [looping(900, fits_in: 6), looping(900, fits_in: 5), streaming(70)]
+  next = lay_out(terms, each_alone(half[..] + half), current)
+  expect current.moved_ways(next).count_ones() == 5 + 7
+}
+
+test "the first division is as even as the minimums allow" (ways: WayCount, seed: u16) {
+  var rng = random.new(seed), promises = List<Promise>()
+  for _ in 0..rng.between(1, 6) { promises.push(rng.below(2) * rng.below(ways / 2 + 1)) }
+  terms = Terms.new(ways, promises.size, promises) catch _ { return }
+  first = lay_out(terms, groupings(terms, List.filled(promises.size, streaming(0)))[0], none)
+  for task, promise in promises {
+    size = first.mask_of(task).count_ones()
+    expect size == promise or first.masks.all(mask => mask.count_ones() >= size - 1)
+  }
+}
