@@ -53,3 +53,11 @@ check_divisions 32 2
 echo "the most epochs"
 printf 'sets 1\nepochs 1000000\ncycles 50\ntask a\nloop 1K for 9\nidle for 9\n' | "$PROGRAM" > out
 check_divisions 16 1
+
+# This takes a few seconds, unless each epoch looks through all the phases.
+echo "a phase for each of the most epochs"
+{
+  printf 'sets 1\nepochs 1000000\ncycles 50\ntask a\n'
+  yes 'stream for 1' | head -n 1000000
+} | timeout 60 "$PROGRAM" > out
+check_divisions 16 1
