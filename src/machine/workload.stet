@@ -1,5 +1,6 @@
 // Generates the memory accesses of a task. Each is an access to the shared cache, so think of it as
 // one that has already missed in the core's own caches.
+import cost
 import random
 import /src/geometry { Line, max_sets }
 import /src/kernel/demand { Penalty }
@@ -27,6 +28,9 @@ pub data Workload { work: Work, penalty: Penalty, phases: Phases }
 
 // After its last phase, a task starts again with its first.
 pub fn Workload.pattern_in(self, epoch: Size) -> Pattern? {
+  // It's asked in every epoch, so its work can't grow with the number of phases or epochs.
+  claim cost.steps() <= 100
+
   var left = epoch % @phases.sum(phase => phase.epochs)
   for phase in @phases {
     if left < phase.epochs { return phase.pattern }
