@@ -1,7 +1,7 @@
 import random
 import ./geometry { Line }
 import ./kernel/samples { misses_alone }
-import ./machine/plain { PlainMachine }
+import ./machine/plain { PlainMachine, pattern_in }
 import ./machine/workload { Generator }
 
 // A way of this cache is 1K.
@@ -105,7 +105,7 @@ test "the estimates are the misses that each task would have had alone" (ways: F
       accesses = simulation.outcomes[task].divided.accesses - before[task].divided.accesses
       earlier = lines.size
       for _ in 0..accesses {
-        pattern = scenario.workloads[task].pattern_in(epoch) else panic("an idle task ran")
+        pattern = pattern_in(scenario.workloads[task], epoch) else panic("an idle task ran")
         line = generators[task].next_line(pattern)
         if line % stride == 0 { lines.push(line) }
       }

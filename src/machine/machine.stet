@@ -5,7 +5,7 @@ import /src/kernel/division { Division }
 import /src/kernel/terms { TaskId }
 import /src/kernel/ways { Mask, has_way, is_within, run_of_ways }
 import ./cache { Cache, Window }
-import ./workload { Generator, Pattern, Workload, owner_of }
+import ./workload { Generator, Pattern, Progress, Workload, owner_of }
 
 // The cores take turns of this many cycles. That's a few dozen accesses, which is close enough to
 // running at once for a cache that holds thousands of lines.
@@ -24,17 +24,13 @@ type Core {
   workload: Workload,
   generator: Generator,
   window: Window,
+  progress: Progress = Progress {},
   pattern: Pattern? = none,
   clock: Int = 0,  // when its next access is due, counted from the start of this epoch
   counters: Counters = Counters {},
 }
 
-pub type Machine {
-  pub readonly cache: Cache,
-  cores: List<Core>,
-  epoch_cycles: EpochCycles,
-  epochs_run: Size = 0,
-}
+pub type Machine { pub readonly cache: Cache, cores: List<Core>, epoch_cycles: EpochCycles }
   claim every core in @cores { is_within(core.window.mask, @cache.geometry.ways) }
   claim every task, core in @cores { core.generator.task() == task }
   // A task's data is only ever in ways that it may use.
@@ -127,7 +123,9 @@ pub spec fn changes_hands(way: Int, before: [Mask], after: [Mask]) -> Bool {
 pub simd fn Machine.run_epoch(edit self, observe: fn(TaskId, Line)) -> List<Counters> {
   claim @cache.geometry == old @cache.geometry and @masks() == (old self).masks()
 
-  for edit core in @cores { core.pattern = core.workload.pattern_in(@epochs_run) }
+  for edit core in @cores {
+    core.pattern = core.workload.next_pattern(edit core.progress)
+  }
 
   spec masks = (old self).masks()
   for start in 0..@epoch_cycles by turn_cycles {
@@ -148,7 +146,6 @@ pub simd fn Machine.run_epoch(edit self, observe: fn(TaskId, Line)) -> List<Coun
     }
   }
 
-  @epochs_run += 1
   for edit core in @cores { core.clock -= @epoch_cycles }
   var counters = List<Counters>()
   for edit core in @cores { counters.push(replace(edit core.counters, Counters {})) }

@@ -2,7 +2,7 @@
 import /src/geometry { Geometry, Line }
 import /src/kernel/ways { Mask }
 import ./machine { Counters }
-import ./workload { Generator, Workload }
+import ./workload { Generator, Pattern, Workload }
 
 // The plain cache notes when each slot was last used, and searches the slots one at a time.
 type Slot { line: Line?, used_at: Int }
@@ -38,6 +38,17 @@ fn ways_in(mask: Mask, cache_ways: Int) -> List<Int> {
   List.filled_by(cache_ways, way => way).filter(way => (mask >> way) % 2 == 1)
 }
 
+// Finds what a task does in an epoch, by counting through its phases from the start.
+pub fn pattern_in(workload: Workload, epoch: Size) -> Pattern? {
+  var left = epoch % workload.phases.sum(phase => phase.epochs)
+  for phase in workload.phases {
+    if left < phase.epochs { return phase.pattern }
+    left -= phase.epochs
+  }
+
+  panic("the phases are shorter than their sum")
+}
+
 // `due` is the cycle of the task's next access, counted from the start of the run.
 type PlainCore { workload: Workload, generator: Generator, due: Int = 0 }
 
@@ -61,7 +72,7 @@ pub fn PlainMachine.run_epoch(edit self, epoch: Size, cycles: Int, masks: [Mask]
     end = epoch * cycles + min(start + 2000, cycles)
     for task, edit core in @cores {
       while core.due < end {
-        pattern = core.workload.pattern_in(epoch) else {
+        pattern = pattern_in(core.workload, epoch) else {
           core.due = end
           break
         }

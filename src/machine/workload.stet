@@ -26,18 +26,21 @@ pub type Work = Int where 1 <= it <= 1_000_000
 
 pub data Workload { work: Work, penalty: Penalty, phases: Phases }
 
-// After its last phase, a task starts again with its first.
-pub fn Workload.pattern_in(self, epoch: Size) -> Pattern? {
+// The phase that a task is in, and the epochs that it has run of it.
+pub data Progress { phase: Size = 0, epochs: Size = 0 }
+
+// Returns the pattern for one more epoch. After its last phase, a task starts again with its first.
+pub fn Workload.next_pattern(self, edit progress: Progress) -> Pattern? {
   // It's asked in every epoch, so its work can't grow with the number of phases or epochs.
   claim cost.steps() <= 100
 
-  var left = epoch % @phases.sum(phase => phase.epochs)
-  for phase in @phases {
-    if left < phase.epochs { return phase.pattern }
-    left -= phase.epochs
+  phase = @phases[progress.phase]
+  progress.epochs += 1
+  if progress.epochs == phase.epochs {
+    progress = Progress { phase: (progress.phase + 1) % @phases.size }
   }
 
-  panic("the phases are shorter than their sum")
+  phase.pattern
 }
 
 // Each task has 2^52 lines of its own, and streams through the upper half of them.

@@ -6,7 +6,8 @@ fn offsets(pattern: Pattern, count: Size) -> List<Int> {
 test "phases take turns, and then start again" {
   phases = [Phase { pattern: :stream, epochs: 2 }, Phase { pattern: none, epochs: 1 }]
   workload = Workload { work: 1, penalty: 1, phases }
-  is_busy = List.filled_by(7, epoch => workload.pattern_in(epoch) is not none)
+  var progress = Progress {}
+  is_busy = List.filled_by(7, _ => workload.next_pattern(edit progress) is not none)
   expect is_busy == [true, true, false, true, true, false, true]
 }
 
