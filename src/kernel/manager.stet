@@ -56,6 +56,16 @@ pub fn Manager.end_epoch(edit self, samples: [Sample]) -> Decision {
     :kept(best) => @division == old @division and best.saving <= best.cost
   }
 
+  // A change is priced truly, and nothing else that was tried would have gained more.
+  claim if result is :changed(best) {
+    before = Manager { ..self, division: old @division }
+    is_priced(best, before)
+      and gain(best) >= gain(before.resizing())
+      and every groups in groupings(@division.terms, @demands) {
+        gain(best) >= gain(before.propose(groups))
+      }
+  }
+
   // It never stays as it is while resizing or one of the groupings would pay.
   claim if result is :kept(_) {
     gain(@resizing()) <= 0
