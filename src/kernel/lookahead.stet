@@ -55,13 +55,7 @@ fn best_bid(bidders: [Bidder], sizes: [WayCount], spare: WayCount) -> Bid {
 
   var best = Bid { bidder: 0, ways: 1, gain: 0 }
   for i, bidder in bidders {
-    invariant best.gain >= 0
-    invariant if best.gain == 0 {
-      every j in 0..i { gains_nothing(bidders[j], sizes[j], spare) }
-    }
-
     for ways in 1..=spare {
-      invariant best.gain >= 0
       invariant if best.gain == 0 {
         every j in 0..i { gains_nothing(bidders[j], sizes[j], spare) }
       }

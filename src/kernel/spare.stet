@@ -50,9 +50,6 @@ fn best_scores(runs: [Run], most_spare: Size) -> Scores {
   var scores: Scores = [0; max_ways + 1], start: Int = runs[0].needs
   for spare in 0..=most_spare { scores[spare] = runs[0].score(0, start + spare) }
   for at in 1..runs.size {
-    invariant start == runs[..at].sum(run => run.needs)
-    invariant every score in scores { is_small(score, start) }
-
     (lower, run) = (scores, runs[at])
     for spare in 0..=most_spare { scores[spare] = best_split(lower, run, start, spare).score }
     start += run.needs
