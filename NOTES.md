@@ -8,6 +8,24 @@
   before the run.
 - **Over how long is a saving counted?** A refill is paid once, and a saving comes in every epoch.
   The spec doesn't say how to compare them, so the scenario states a horizon, in epochs.
+- **Should tasks be grouped before the classes run out?** They aren't, as the spec says, so even an
+  idle task keeps a way. Beside 15 idle tasks, a `loop 1M` loses 83% of its speed with `classes 16`
+  and 2% with `classes 15`. Groupings could be tried whenever they'd free a way.
+- **Is the lookahead's answer good enough?** It takes the greatest gain per way, and never takes a
+  way back. With `ways 12`, a `skewed 800K` with `work 100`, a `loop 1000K` with `work 20` and an
+  idle task, the first takes one way too many for the loop to fit, and the loop loses 90% of its
+  speed. An exact search of the same curves would fit it, but the spec asks for a lookahead.
+- **Must each way pay for its own refill?** A change is priced as a whole, so ways that gain little
+  can delay one that gains much, and then move along with it. With `ways 32` and `horizon 1`, a
+  `loop 1152K` beside two idle tasks and a `random 64M` needs one more way, and waits two more
+  epochs for a change that moves 15. The lookahead could stop at the first bid that doesn't pay.
+- **What should be assumed of a task that touches no sampled set?** It's taken to have no misses, so
+  nothing protects it. A `loop 2K` that shares a class with a very fast stream loses 75% of its
+  speed with six seeds of eight, and nothing with `sampled 1024`. A minimum also protects it. The
+  sampled sets could change from epoch to epoch, at the price of forgetting their lines.
+- **Should a change that undoes a recent one be held back?** It isn't, if it's predicted to pay.
+  About 1 in 100 random steady workloads never settle, and the worst moves a way in every epoch.
+  Holding it back would also slow the answer to a real change of workload.
 
 ## What must always hold
 1. Every class holds one unbroken run of ways, and never an empty one.
@@ -41,5 +59,7 @@
 - No division is chosen after the last epoch.
 - A task's speed is the number of accesses that it made in the whole run. One that made none on the
   undivided machine has `-`.
+- The cores take turns of 2,000 cycles. In a cache so small that one turn's reads can fill it, tasks
+  disturb each other less than they would if they really ran at once.
 - Tasks share no data. A task's phases all read the start of one buffer, apart from its stream.
 - A setting can't be given twice, and two tasks can't have the same name.

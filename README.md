@@ -26,8 +26,8 @@ With no file, it reads the scenario from standard input:
     render          100.0%            0.5%  +485.0%
     convert         100.0%          100.0%     0.0%
 
-It exits with 1 for a scenario that's wrong or whose minimums can't be kept, 2 for a bad option or
-a file that can't be read, and 3 if output was lost.
+It exits with 1 for a scenario that's wrong or whose minimums can't be kept, 2 for a bad option or a
+file that can't be read, 3 if output was lost, and 141 if its reader stopped early, as `head` does.
 
 ## Scenarios
 
@@ -78,7 +78,8 @@ The manager is in src/kernel/, and the simulated hardware in src/machine/. After
 
 These are heuristics. Tasks that only just fit in the cache together can be slower in whole ways
 than they were sharing, and the report then shows a loss. In a crowded class, a way can pass back
-and forth, since a task's speed changes the next prediction.
+and forth, since a task's speed changes the next prediction. The lookahead can miss the best sizes,
+and a buffer that's too small to touch a sampled set isn't protected. NOTES.md has examples.
 
 Two tasks run at about 150 million accesses a second. With 1,024 tasks in 32 classes, an epoch takes
 about 3 seconds. Sampling 1,024 sets as well makes that 3 minutes and 1 GB.
@@ -120,6 +121,9 @@ or outside randomness can change the report.
   are within 1%. In the other two, random reads shared a class with a stream, and the prediction is
   12% and 16% too high.
 - Minimums are refused only if no layout could keep them, for up to three tasks and five ways.
+- No sizes that are as good for every class would move fewer ways, in the order that's chosen or
+  with any one class put elsewhere. That's tried on up to five classes and eleven ways.
+- Beside promises, the other tasks are grouped as in a cache of just the ways that are left.
 - The choice of groups, sizes and order, the generated accesses, the reading of scenarios and the
   printed report.
 
