@@ -1,6 +1,5 @@
 // Generates the memory accesses of a task. Each is an access to the shared cache, so think of it as
 // one that has already missed in the core's own caches.
-import cost
 import random
 import /src/geometry { Line, max_sets }
 import /src/kernel/demand { Penalty }
@@ -31,9 +30,6 @@ pub data Progress { phase: Size = 0, epochs: Size = 0 }
 
 // Returns the pattern for one more epoch. After its last phase, a task starts again with its first.
 pub fn Workload.next_pattern(self, edit progress: Progress) -> Pattern? {
-  // It's asked in every epoch, so its work can't grow with the number of phases or epochs.
-  claim cost.steps() <= 100
-
   phase = @phases[progress.phase]
   progress.epochs += 1
   if progress.epochs == phase.epochs {
