@@ -33,6 +33,7 @@ pub fn share_spare(runs: [Run], cache_ways: WayCount) -> List<WayCount> {
 // Returns the score of the sizes that share_spare would give runs in this order. More is better.
 pub fn score_of_order(runs: [Run], cache_ways: WayCount) -> Int {
   proved require not runs.is_empty() and runs.sum(run => run.needs) <= cache_ways
+  claim result <= 32 * 65_536
   claim never panics
 
   spare = cache_ways - runs.sum(run => run.needs)
