@@ -92,3 +92,83 @@ test "a reader that goes away ends the tool with 141" with scenarios {
     expect process.wait_for_exit(1m) == 141
   })
 }
+
+fn expect_report(scenario: Str, stdout: Str) {
+  with_tool(() => {
+    expect run_command("", input: scenario) == CommandResult { stdout }
+  })
+}
+
+test "a task that gains much isn't blocked by one that gains more for each way" with scenarios {
+  scenario = """
+    ways 6
+    sets 1
+    cycles 100000
+    epochs 10
+    task preview
+      work 400
+      loop 192
+    task render
+      work 20
+      loop 320
+    """
+
+  expect_report(scenario, """
+    At the start:
+      class  mask          ways  tasks
+          0  0x07  ...###     3  preview
+          1  0x38  ###...     3  render
+
+    After epoch 1, changed: moving 2 ways saves 81,600 cycles and costs 400.
+      class  mask          ways  tasks
+          0  0x01  .....#     1  preview
+          1  0x3e  #####.     5  render
+
+    task     misses shared  misses divided   speed
+    preview          85.7%           85.9%   -0.1%
+    render           10.0%            1.0%  +81.7%
+
+    """)
+}
+
+test "a way that pays is moved without those that don't" with scenarios {
+  scenario = """
+    ways 8
+    sets 1
+    cycles 100000
+    epochs 10
+    refill 20000
+    task render
+      loop 192
+    task a
+      idle
+    task b
+      idle
+    task index
+      penalty 1
+      loop 192
+    """
+
+  expect_report(scenario, """
+    At the start:
+      class  mask            ways  tasks
+          0  0x03  ......##     2  render
+          1  0x0c  ....##..     2  a
+          2  0x30  ..##....     2  b
+          3  0xc0  ##......     2  index
+
+    After epoch 1, changed: moving 1 way saves 165,600 cycles and costs 20,000.
+      class  mask            ways  tasks
+          0  0x07  .....###     3  render
+          1  0x08  ....#...     1  a
+          2  0x30  ..##....     2  b
+          3  0xc0  ##......     2  index
+
+    task    misses shared  misses divided  speed
+    render           0.0%            1.8%  -8.3%
+    a                   -               -      -
+    b                   -               -      -
+    index            0.0%          100.0%  -2.4%
+
+    """)
+}

@@ -11,8 +11,8 @@ const converter = "task convert\nwork 20\npenalty 20\nstream\n"
 type Run { outcomes: List<Outcome>, ways: List<List<Int>>, changes: Int }
 
 // `ways` has the number that each task holds after each epoch.
-fn run(text: Str) -> Run {
-  scenario = Scenario.parse(small_machine + text)
+fn run(text: Str, machine: Str = small_machine) -> Run {
+  scenario = Scenario.parse(machine + text)
   var simulation = Simulation(scenario), ways = List<List<Int>>(), changes = 0
   for _ in 0..scenario.epochs {
     samples = simulation.run_epoch()
@@ -50,6 +50,20 @@ test "a loop is rescued in the ways that a promise leaves" {
   result = run("epochs 10\nclasses 3\n{loops}task b\nstream\ntask render\nminimum 5\nloop 5K")
   small = result.outcomes[0].divided
   expect 10 * small.misses < small.accesses
+}
+
+fn loses_under_a_tenth(outcome: Outcome) -> Bool {
+  10 * outcome.divided.accesses > 9 * outcome.shared.accesses
+}
+
+test "a loop isn't left a way short for a smaller gain elsewhere" {
+  tasks = "task index\nwork 100\nskewed 800K\ntask render\nwork 20\nloop 1000K\ntask nap\nidle"
+  expect loses_under_a_tenth(run(tasks, machine: "ways 12\n").outcomes[1])
+}
+
+test "a loop gets the one way that it lacks as soon as that pays" {
+  tasks = "task render\nloop 1152K\ntask a\nidle\ntask b\nidle\ntask search\nrandom 64M"
+  expect run(tasks, machine: "ways 32\nhorizon 1\nepochs 1\n").ways == [[9, 7, 8, 8]]
 }
 
 test "nothing moves if a refill is too dear" {
