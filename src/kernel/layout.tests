@@ -1,7 +1,7 @@
 import random
 import ./demand { Demand }
 import ./grouping { groupings, present_groups }
-import ./samples { looping, streaming }
+import ./samples { all_sizes, looping, streaming }
 import ./terms { Promise }
 
 fn each_alone(demands: [Demand]) -> List<Group> {
@@ -48,17 +48,6 @@ test "only a group that's a class already holds any ways" {
   demands = List.filled(4, streaming(9))
   groups = [Group([0], demands), Group([1], demands), Group([2, 3], demands)]
   expect held_masks(groups, current) == [0b11, 0, 0]
-}
-
-// Returns every list of `count` sizes that add up to `ways`.
-fn all_sizes(count: Int, ways: Int) -> List<List<WayCount>> {
-  if count == 1 { return [[ways]] }
-  var found = List<List<WayCount>>()
-  for size in 1..=ways - count + 1 {
-    for rest in all_sizes(count - 1, ways - size) { found.push(rest + [size]) }
-  }
-
-  found
 }
 
 // Tries every size for groups in this order, and returns the fewest ways that have to move for each

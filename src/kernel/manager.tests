@@ -1,6 +1,6 @@
 import random
 import ./curve { Curve, curve_of }
-import ./samples { cliff, exact_sample, flat }
+import ./samples { all_sizes, cliff, exact_sample, flat }
 import ./terms { Promise }
 import ./ways { WayCount, has_way }
 
@@ -108,6 +108,65 @@ test "for tasks that don't share, a saving is the misses avoided times their pen
   }
 
   expect proposal.saving == saved * horizon
+}
+
+// Up to five tasks, some with promises. Refills are from free to dearer than most savings. The
+// numbers are round, so that gains often tie.
+fn random_manager(edit rng: random.Rng) -> Manager {
+  promises: List<Promise> = List.filled_by(rng.between(2, 5), _ => {
+    if rng.below(4) == 0 { rng.between(1, 2) } else { 0 }
+  })
+
+  ways = rng.between(promises.sum() + 1, 11)
+  classes = promises.count(promise => promise > 0) + rng.between(1, 4)
+  tariff = Tariff { refill: 50 * rng.below(4) * rng.below(4), horizon: rng.between(1, 3) }
+  Manager(Terms.new(ways, classes, promises), tariff, promises.map(_ => rng.between(1, 2)))
+}
+
+// Each task may have a loop, random reads and a stream, or none of them.
+fn random_misses(terms: Terms, edit rng: random.Rng) -> List<Curve> {
+  List.filled_by(terms.task_count(), _ => {
+    (edge, height) = (rng.between(1, terms.ways), 400 * rng.below(3))
+    (slope, stream) = (50 * rng.below(2) * rng.below(3), 400 * rng.below(2) * rng.below(3))
+    curve_of(size => stream + slope * max(terms.ways - size, 0) + cliff(height, edge)[size])
+  })
+}
+
+// Shows `check` several decisions of a random manager, with the division that it had before each.
+fn for_random_decisions(seed: Int, check: fn(Manager, Division)) {
+  var rng = random.new(seed), manager = random_manager(edit rng)
+  for _ in 0..6 {
+    before = manager.division
+    _ = manager.decide(random_misses(before.terms, edit rng))
+    check(manager, before)
+  }
+}
+
+// Returns these classes in this order, at all the sizes that keep the minimums.
+fn at_all_sizes(terms: Terms, class_of: [Size]) -> List<Division> {
+  classes = Set.of(class_of).size
+  all_sizes(classes, terms.ways).filter_map(sizes => Division.of(terms, sizes, class_of))
+}
+
+// The gain counts first, then how few ways move, and then how even the classes are.
+fn Manager.merit(self, before: Division, after: Division) -> (Int, Int, Int) {
+  saving = predicted_stalls(before, @demands) - predicted_stalls(after, @demands)
+  moved = before.moved_ways(after).count_ones()
+  squares = after.masks.sum(mask => mask.count_ones().pow(2))
+  (saving * @tariff.horizon - moved * @tariff.refill, -moved, -squares)
+}
+
+test "no other sizes are better, for the classes that it chose or those that it had" (seed: u16) {
+  for_random_decisions(seed, (manager, before) => {
+    chosen = manager.merit(before, manager.division)
+    for rival in at_all_sizes(before.terms, manager.division.class_of) {
+      expect manager.merit(before, rival) <= chosen
+    }
+
+    for rival in at_all_sizes(before.terms, before.class_of) {
+      expect manager.merit(before, rival).0 <= chosen.0
+    }
+  })
 }
 
 // Runs a manager on random curves, and looks at each division from each task's side.

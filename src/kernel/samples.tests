@@ -3,6 +3,7 @@ import /src/geometry { Line }
 import ./curve { Curve, curve_of }
 import ./demand { Demand, Penalty }
 import ./monitor { Sample }
+import ./ways { WayCount }
 
 // A sample in which each miss stands for just itself.
 pub fn exact_sample(misses_by_set: [Curve]) -> Sample {
@@ -26,6 +27,17 @@ pub fn cliff(misses: Int, fits_in: Int) -> Curve {
 pub fn streaming(misses: Int) -> Demand { demand_of([flat(misses)]) }
 
 pub fn looping(misses: Int, fits_in: Int) -> Demand { demand_of([cliff(misses, fits_in)]) }
+
+// Returns every list of `count` sizes that add up to `ways`.
+pub fn all_sizes(count: Int, ways: Int) -> List<List<WayCount>> {
+  if count == 1 { return [[ways]] }
+  var found = List<List<WayCount>>()
+  for size in 1..=ways - count + 1 {
+    for rest in all_sizes(count - 1, ways - size) { found.push(rest + [size]) }
+  }
+
+  found
+}
 
 // Runs the lines through a plain cache that the task has to itself.
 pub fn misses_alone(lines: [Line], set_count: Int, ways: Int) -> Int {
