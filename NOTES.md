@@ -11,14 +11,6 @@
 - **Should tasks be grouped before the classes run out?** They aren't, as the spec says, so even an
   idle task keeps a way. Beside 15 idle tasks, a `loop 1M` loses 83% of its speed with `classes 16`
   and 2% with `classes 15`. Groupings could be tried whenever they'd free a way.
-- **Is the lookahead's answer good enough?** It takes the greatest gain per way, and never takes a
-  way back. With `ways 12`, a `skewed 800K` with `work 100`, a `loop 1000K` with `work 20` and an
-  idle task, the first takes one way too many for the loop to fit, and the loop loses 90% of its
-  speed. An exact search of the same curves would fit it, but the spec asks for a lookahead.
-- **Must each way pay for its own refill?** A change is priced as a whole, so ways that gain little
-  can delay one that gains much, and then move along with it. With `ways 32` and `horizon 1`, a
-  `loop 1152K` beside two idle tasks and a `random 64M` needs one more way, and waits two more
-  epochs for a change that moves 15. The lookahead could stop at the first bid that doesn't pay.
 - **What should be assumed of a task that touches no sampled set?** It's taken to have no misses, so
   nothing protects it. A `loop 2K` that shares a class with a very fast stream loses 75% of its
   speed with six seeds of eight, and nothing with `sampled 1024`. A minimum also protects it. The
@@ -39,6 +31,9 @@
 6. The estimates are honest: for the sets that are sampled, they're the misses that the task would
    really have had alone in that many ways.
 7. The same scenario always prints the same report.
+8. No other sizes that keep the minimums would gain more, where gain is the predicted saving less
+   the refill. That goes for the classes and order that the manager settles on, and for those that
+   it had. So it never keeps a division while resizing its classes would pay.
 
 ## Other rules
 - Before anything is measured, the minimums are given, and the other ways are spread to make the
@@ -50,8 +45,10 @@
   minimum while it's idle.
 - Of the changes that it tries, the manager takes the one that gains the most after its refill. It
   regroups tasks only if that gains more than resizing their present classes.
-- Ways that nobody would gain from go wherever the fewest ways have to move, so a class that grows
-  may take all that its neighbor can spare. If that leaves a choice, the classes are made even.
+- Of sizes that gain the same, the fewest ways move, so a class that grows may take all that its
+  neighbor can spare. If that leaves a choice, the classes are made even.
+- When a division is kept, `--explain` prices each grouping at the sizes that would save the most.
+  Of those that would save any cycles, it shows the one that came closest to paying.
 - Tasks are grouped only if they can't each have a class and a way. The manager may then use fewer
   classes than there are.
 - The latest epoch counts for half of a prediction, the one before it for a quarter, and so on.

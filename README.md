@@ -70,16 +70,15 @@ The manager is in src/kernel/, and the simulated hardware in src/machine/. After
 
 1. **monitor:** the depth of each hit in the sampled sets gives a task's misses at every size.
 2. **demand, grouping:** if classes run out, the tasks that would harm each other least share one.
-3. **lookahead:** after the minimums, ways go to whichever class gains the most cycles per way,
-   looking past the sizes at which it gains nothing.
-4. **layout, spare:** the runs are put in order, and ways that nobody would gain from are shared
-   out, so that few ways move.
+3. **lookahead:** for classes in a given order, it finds the sizes that keep the minimums and gain
+   the most. The gain is the predicted saving less the refill of the ways that move.
+4. **layout:** classes are put elsewhere in the order, for as long as that gains more.
 5. **manager:** the new division is used only if its saving exceeds the cost of the refill.
 
-These are heuristics. Tasks that only just fit in the cache together can be slower in whole ways
-than they were sharing, and the report then shows a loss. In a crowded class, a way can pass back
-and forth, since a task's speed changes the next prediction. The lookahead can miss the best sizes,
-and a buffer that's too small to touch a sampled set isn't protected. NOTES.md has examples.
+The choice of partners and of the order are heuristics. Tasks that only just fit in the cache
+together can be slower in whole ways than they were sharing, and the report then shows a loss. In a
+crowded class, a way can pass back and forth, since a task's speed changes the next prediction. A
+buffer that's too small to touch a sampled set isn't protected. NOTES.md has examples.
 
 Two tasks run at about 150 million accesses a second. With 1,024 tasks in 32 classes, an epoch takes
 about 3 seconds. Sampling 1,024 sets as well makes that 3 minutes and 1 GB.
@@ -121,6 +120,8 @@ or outside randomness can change the report.
   are within 1%. In the other two, random reads shared a class with a stream, and the prediction is
   12% and 16% too high.
 - Minimums are refused only if no layout could keep them, for up to three tasks and five ways.
+- No other sizes gain more, for the classes and order that the manager chose or those that it had.
+  That's tried on up to five tasks and eleven ways, as is what `--explain` says of a kept division.
 - No sizes that are as good for every class would move fewer ways, in the order that's chosen or
   with any one class put elsewhere. That's tried on up to five classes and eleven ways.
 - Beside promises, the other tasks are grouped as in a cache of just the ways that are left.

@@ -31,7 +31,9 @@ fn run(scenario: Scenario, explains: Bool) uses Stdout {
     if epoch == scenario.epochs { break }
     match simulation.redivide(samples) {
       :changed(proposal) => io.write_stdout(report.change(epoch, proposal, names))
-      :kept(best) => if explains { io.write_stdout(report.no_change(epoch, best)) }
+      :kept => if explains {
+        io.write_stdout(report.no_change(epoch, simulation.manager.unpaid_change()))
+      }
     }
   }
 

@@ -15,13 +15,9 @@ pub fn change(epoch: Int, proposal: Proposal, names: [Text]) -> Text {
   "After epoch {epoch}, changed: {bargain(proposal)}\n{classes(proposal.division, names)}\n"
 }
 
-pub fn no_change(epoch: Int, best: Proposal) -> Text {
-  reason = if best.moved == 0 {
-    "no division that was tried pays for its refill."
-  } else {
-    bargain(best)
-  }
-
+pub fn no_change(epoch: Int, unpaid: Proposal?) -> Text {
+  reason =
+    unpaid.map(change => bargain(change)) else "no division that was tried pays for its refill."
   "After epoch {epoch}, kept: {reason}\n\n"
 }
 

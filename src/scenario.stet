@@ -1,7 +1,7 @@
 // Reads a scenario: the machine, the manager's settings and the tasks. README.md gives the format.
 import settings { SizeBase }
 import ./geometry { Geometry, SetCount, line_bytes, max_sets }
-import ./kernel/manager { Epochs, Tariff }
+import ./kernel/tariff { Epochs, Tariff }
 import ./kernel/terms { Promise, Refusal, Terms, max_tasks }
 import ./kernel/ways { max_ways }
 import ./machine/machine { EpochCycles }

@@ -1,71 +1,112 @@
-// Divides ways among classes by looking ahead for the greatest gain, as in Qureshi and Patt's
-// "Utility-Based Cache Partitioning" (2006).
+// Sizes classes that are in a given order, for the greatest gain: the saving less the refill.
 //
-// Handing out one way at a time would starve a task that gains nothing until all of its data fits.
-// So each class bids for the number of further ways that gains it the most per way.
+// Handing ways to the highest bidder would starve a task that gains nothing until all of its data
+// fits. So this looks ahead over every size, working up from the lowest class. A run's place, and
+// so its refill, depends only on how many ways those below it have.
 import ./curve { Curve }
-import ./ways { WayCount }
+import ./tariff { Tariff }
+import ./ways { Mask, WayCount, max_ways, run_of_ways }
 
-pub data Bidder {
-  stalls: Curve,  // the cycles that the class would lose to misses
-  floor: WayCount,
-}
+// A group's run, which has at least `floor` ways. `held` is the mask of the class that has exactly
+// the same tasks now, or 0 if there's none. Those are the only ways that it could keep without a
+// refill.
+pub data Run { group: Size, floor: WayCount, held: Mask, stalls: Curve }
 
-// The difference of any two Ints.
-type Gain = i128 where -(1 << 64) < it < 1 << 64
-
-data Bid { bidder: Size, ways: WayCount, gain: Gain }
-
-// Returns the number of ways for each bidder. Ways that nobody would gain from are left over.
-pub fn divide_ways(bidders: [Bidder], ways: WayCount) -> List<WayCount> {
-  require not bidders.is_empty(), bidders.sum(bidder => bidder.floor) <= ways
-  claim result.size == bidders.size and result.sum() <= ways
-  claim every i, bidder in bidders { result[i] >= bidder.floor }
-  claim every i, bidder in bidders { gains_nothing(bidder, result[i], ways - result.sum()) }
+// Returns the size of each run, from the lowest. Of sizes that gain the same, they keep the most
+// ways in place, and of those, they're the most even.
+pub fn best_sizes(runs: [Run], cache_ways: WayCount, tariff: Tariff) -> List<WayCount> {
+  proved require not runs.is_empty() and runs.sum(run => run.floor) <= cache_ways
+  claim result.size == runs.size and result.sum() == cache_ways
+  claim every at, run in runs { result[at] >= run.floor }
   claim never panics
 
-  var sizes: List<WayCount> = bidders.map(bidder => bidder.floor)
-  var spare = ways - sizes.sum()
-  while spare > 0 {
-    bid = best_bid(bidders, sizes, spare)
-    if bid.gain == 0 { break }
-    sizes[bid.bidder] += bid.ways
-    spare -= bid.ways
+  var sizes: List<WayCount> = runs.map(run => run.floor)
+  var spare = cache_ways - sizes.sum()
+  scores = best_scores(runs, spare, tariff)
+  for at in reverse 1..runs.size {
+    start = runs[..at].sum(run => run.floor)
+    below = best_split(scores[at - 1], runs[at], start, spare, tariff).below
+    sizes[at] += spare - below
+    spare = below
   }
 
+  sizes[0] += spare
   sizes
 }
 
-spec fn gains_nothing(bidder: Bidder, size: Int, spare: Int) -> Bool {
-  every larger in 0..=32 {
-    if 0 <= size < larger <= size + spare { bidder.stalls[larger] >= bidder.stalls[size] }
-  }
+// Returns the score of the best sizes for runs in this order. More is better.
+pub fn score_of_order(runs: [Run], cache_ways: WayCount, tariff: Tariff) -> i128 {
+  proved require not runs.is_empty() and runs.sum(run => run.floor) <= cache_ways
+  claim is_small(result, max_ways)
+  claim never panics
+
+  spare = cache_ways - runs.sum(run => run.floor)
+  best_scores(runs, spare, tariff)[runs.size - 1][spare]
 }
 
-// Returns the bid that gains the most per way. Of equal bids, the first and smallest wins. Its gain
-// is 0 if nobody would gain.
-fn best_bid(bidders: [Bidder], sizes: [WayCount], spare: WayCount) -> Bid {
-  proved require sizes.size == bidders.size > 0 and sizes.sum() + spare <= 32
-  claim result.ways <= spare and result.bidder < bidders.size
-  claim if result.gain == 0 {
-    every i, bidder in bidders { gains_nothing(bidder, sizes[i], spare) }
+// Item n is the best score for some of the lowest runs, if they have n ways beyond their floors.
+type Scores = [i128; max_ways + 1]
+
+// Returns the scores for the lowest run, the lowest two, and so on.
+fn best_scores(runs: [Run], most_spare: Size, tariff: Tariff) -> List<Scores> {
+  proved require not runs.is_empty() and runs.sum(run => run.floor) + most_spare <= 32
+  claim result.size == runs.size
+  claim every at, scores in result {
+    every score in scores { is_small(score, runs[..at + 1].sum(run => run.floor)) }
   }
 
   claim never panics
 
-  var best = Bid { bidder: 0, ways: 1, gain: 0 }
-  for i, bidder in bidders {
-    for ways in 1..=spare {
-      invariant if best.gain == 0 {
-        every j in 0..i { gains_nothing(bidders[j], sizes[j], spare) }
+  var found = List<Scores>(), start = 0
+  for run in runs {
+    var scores: Scores = [0; max_ways + 1]
+    for spare in 0..=most_spare {
+      scores[spare] = if found.last() is some(lower) {
+        best_split(lower, run, start, spare, tariff).score
+      } else {
+        run.score(0, run.floor + spare, tariff)
       }
-
-      invariant if best.gain == 0 { gains_nothing(bidder, sizes[i], ways - 1) }
-
-      gain = i128(bidder.stalls[sizes[i]]) - bidder.stalls[sizes[i] + ways]
-      if gain * best.ways > best.gain * ways { best = Bid { bidder: i, ways, gain } }
     }
+
+    found.push(scores)
+    start += run.floor
+  }
+
+  found
+}
+
+data Split { below: Size, score: i128 }
+
+// Splits some spare ways between a run and those below it, whose floors add up to `start`.
+fn best_split(lower: Scores, run: Run, start: Size, spare: Size, tariff: Tariff) -> Split {
+  proved require start + run.floor + spare <= 32
+  proved require every score in lower { is_small(score, start) }
+  claim result.below <= spare and is_small(result.score, start + run.floor)
+  claim never panics
+
+  var best = Split { below: 0, score: lower[0] + run.score(start, run.floor + spare, tariff) }
+  for below in 1..=spare {
+    score = lower[below] + run.score(start + below, run.floor + spare - below, tariff)
+    if score >= best.score { best = Split { below, score } }
   }
 
   best
+}
+
+// The squares of the sizes add up to the least when they're even, and never to this much.
+const points_per_kept_way = max_ways * max_ways + 1
+
+// One cycle outweighs keeping every way.
+const points_per_cycle = 1 << 16
+
+inline fn Run.score(self, first: Int, ways: WayCount, tariff: Tariff) -> i128 {
+  kept = (run_of_ways(first, ways) & @held).count_ones()
+  cycles = i128(kept * tariff.refill) - i128(@stalls[ways]) * tariff.horizon
+  cycles * points_per_cycle + (kept * points_per_kept_way - ways * ways)
+}
+
+// A loose limit on the score of runs whose floors add up to this, which shows that no sum
+// overflows.
+spec fn is_small(score: Int, floors: Int) -> Bool {
+  -floors * (1 << 100) <= score <= floors * (1 << 100)
 }

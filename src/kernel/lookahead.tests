@@ -1,44 +1,63 @@
 import ./curve { curve_of }
+import ./tariff { free_refills }
 
-fn bidder(stalls_at: fn(Int) -> Int, floor: WayCount = 1) -> Bidder {
-  Bidder { stalls: curve_of(stalls_at), floor }
+fn run(stalls_at: fn(Int) -> Int, floor: WayCount = 1, held: Mask = 0) -> Run {
+  Run { group: 0, floor, held, stalls: curve_of(stalls_at) }
 }
 
+fn cliff(stalls: Int, fits_in: Int) -> Run {
+  run(ways => if ways < fits_in { stalls } else { 0 })
+}
+
+fn gradual() -> Run { run(ways => 4000 - 100 * ways) }
+
 test "a stream is left with one way" {
-  expect divide_ways([bidder(_ => 9000), bidder(ways => 100 - ways)], 8) == [1, 7]
+  expect best_sizes([run(_ => 9000), gradual()], 8, free_refills) == [1, 7]
 }
 
 test "it looks past a plateau to the size where a loop fits" {
-  looping = bidder(ways => if ways < 6 { 1000 } else { 0 })
-  gradual = bidder(ways => 4000 - 100 * ways)
-  expect divide_ways([gradual, looping], 8) == [2, 6]
+  expect best_sizes([gradual(), cliff(1000, fits_in: 6)], 8, free_refills) == [2, 6]
 }
 
-test "a loop gets nothing if it can't fit, or if its gain per way is smaller" {
-  gradual = bidder(ways => 4000 - 100 * ways)
-  expect divide_ways([gradual, bidder(ways => if ways < 8 { 9000 } else { 0 })], 8) == [7, 1]
-  expect divide_ways([gradual, bidder(ways => if ways < 6 { 499 } else { 0 })], 8) == [7, 1]
+test "a loop gets nothing if it can't fit, or if the ways would save more elsewhere" {
+  expect best_sizes([gradual(), cliff(9000, fits_in: 8)], 8, free_refills) == [7, 1]
+  expect best_sizes([gradual(), cliff(499, fits_in: 6)], 8, free_refills) == [7, 1]
+}
+
+test "a loop gets its ways even if one of them would save more than its share elsewhere" {
+  expect best_sizes([cliff(300, fits_in: 2), cliff(900, fits_in: 7)], 8, free_refills) == [1, 7]
 }
 
 test "a floor is given even to a class that gains nothing" {
-  expect divide_ways([bidder(_ => 0, floor: 5), bidder(ways => 100 - ways)], 8) == [5, 3]
+  expect best_sizes([run(_ => 0, floor: 5), gradual()], 8, free_refills) == [5, 3]
 }
 
-test "ways that nobody gains from are left over" {
-  expect divide_ways([bidder(_ => 7), bidder(ways => max(3 - ways, 0))], 8) == [1, 3]
+test "ways that nobody gains from stay where they are, or else are spread evenly" {
+  expect best_sizes([run(_ => 7, held: 0b1), run(_ => 7, held: 0xfe)], 8, free_refills) == [1, 7]
+  expect best_sizes([run(_ => 7), run(ways => max(3 - ways, 0))], 8, free_refills) == [4, 4]
 }
 
-test "if each further way gains less, no division is better" (gains: [[u8; 7]; 3]) {
-  bidders = gains.map(each_way => {
-    ascending = each_way.map(gain => Int(gain)).sorted()
-    bidder(ways => ascending[..max(7 - ways, 0)].sum())
-  })
+// The lower run's fifth way saves 300 cycles in each epoch, its sixth 200 and its seventh 100.
+test "a way moves only if it pays for its own refill" {
+  lower = run(ways => [600, 300, 100, 0][(ways - 4).clamp(0, 3)], held: 0x0f)
+  runs = [lower, run(_ => 0, held: 0xf0)]
+  expect best_sizes(runs, 8, Tariff { refill: 399, horizon: 2 }) == [6, 2]
+  expect best_sizes(runs, 8, Tariff { refill: 400, horizon: 2 }) == [5, 3]
+}
 
-  sizes = divide_ways(bidders, 9)
-  chosen = [0, 1, 2].sum(i => bidders[i].stalls[sizes[i]])
+test "one cycle outweighs all the ways that would stay, and the largest prices don't overflow" {
+  runs = [cliff(1, fits_in: 31), run(_ => Int.max_value(), held: 0xffff_fffe)]
+  expect best_sizes(runs, 32, free_refills) == [31, 1]
+  expect best_sizes(runs, 32, Tariff { refill: 10.pow(15), horizon: 1_000_000 }) == [1, 31]
+}
+
+test "whatever the curves, no sizes save more" (stalls: [[u8; 33]; 3]) {
+  runs = stalls.map(curve => run(ways => curve[ways]))
+  sizes = best_sizes(runs, 9, free_refills)
+  chosen = [0, 1, 2].sum(i => runs[i].stalls[sizes[i]])
   for a in 1..=7 {
     for b in 1..9 - a {
-      expect chosen <= bidders[0].stalls[a] + bidders[1].stalls[b] + bidders[2].stalls[9 - a - b]
+      expect chosen <= runs[0].stalls[a] + runs[1].stalls[b] + runs[2].stalls[9 - a - b]
     }
   }
 }

@@ -5,19 +5,14 @@ import ./division { Division }
 import ./grouping { Group, groupings, is_grouping, present_groups }
 import ./layout { lay_out }
 import ./monitor { Sample }
+import ./tariff { Tariff, free_refills }
 import ./terms { Terms }
 import ./ways { Mask }
-
-pub type RefillCycles = Int where 0 <= it <= 1_000_000_000_000_000
-pub type Epochs = Int where 1 <= it <= 1_000_000
-
-// The stated cost of refilling one way, and the number of epochs in which it has to pay for itself.
-pub data Tariff { refill: RefillCycles, horizon: Epochs }
 
 // A division that the manager considered. The saving and the cost are in cycles.
 pub data Proposal { division: Division, moved: Mask, saving: i128, cost: Int }
 
-pub type Decision = changed(Proposal) | kept(Proposal)
+pub type Decision = changed(Proposal) | kept
 
 pub type Manager {
   pub readonly tariff: Tariff,
@@ -34,7 +29,7 @@ pub fn Manager.new(terms: Terms, tariff: Tariff, penalties: [Penalty]) -> Manage
   claim result.penalties() == penalties
 
   demands = penalties.map(penalty => Demand(penalty))
-  Manager { tariff, demands, division: lay_out(terms, groupings(terms, demands)[0], none) }
+  Manager { tariff, demands, division: lay_out(terms, groupings(terms, demands)[0], none, tariff) }
 }
 
 // Takes each task's sample of the epoch that has ended, and decides the next division.
@@ -53,7 +48,7 @@ pub fn Manager.end_epoch(edit self, samples: [Sample]) -> Decision {
       and best.moved == (old @division).moved_ways(@division)
       and best.cost == best.moved.count_ones() * @tariff.refill
       and best.saving > best.cost
-    :kept(best) => @division == old @division and best.saving <= best.cost
+    :kept => @division == old @division
   }
 
   // A change is priced truly, and nothing else that was tried would have gained more.
@@ -67,7 +62,7 @@ pub fn Manager.end_epoch(edit self, samples: [Sample]) -> Decision {
   }
 
   // It never stays as it is while resizing or one of the groupings would pay.
-  claim if result is :kept(_) {
+  claim if result is :kept {
     gain(@resizing()) <= 0
       and every groups in groupings(@division.terms, @demands) { gain(@propose(groups)) <= 0 }
   }
@@ -79,9 +74,25 @@ pub fn Manager.end_epoch(edit self, samples: [Sample]) -> Decision {
   for task, latest in samples { @demands[task].learn(latest) }
 
   best = @best_proposal()
-  if best.saving <= best.cost { return :kept(best) }
+  if best.saving <= best.cost { return :kept }
   @division = best.division
   :changed(best)
+}
+
+// Explains why a division was kept. Each grouping is laid out for the greatest saving, whatever it
+// costs. Of those that would save cycles, this returns the one that comes closest to paying.
+pub fn Manager.unpaid_change(self) -> Proposal? {
+  claim if result is some(change) { is_priced(change, self) and change.saving > 0 }
+
+  var best: Proposal? = none
+  for groups in [present_groups(@division, @demands)] + groupings(@division.terms, @demands) {
+    change = @price(lay_out(@division.terms, groups, @division, free_refills))
+    if change.saving <= 0 { continue }
+    if best is some(rival) and change.saving - change.cost <= rival.saving - rival.cost { continue }
+    best = change
+  }
+
+  best
 }
 
 // Returns the proposal that gains the most after its refill. Resizing the present groups is tried
@@ -115,7 +126,13 @@ fn Manager.propose(self, groups: [Group]) -> Proposal {
   proved require is_grouping(@division.terms, groups)
   claim is_priced(result, self)
 
-  division = lay_out(@division.terms, groups, @division)
+  @price(lay_out(@division.terms, groups, @division, @tariff))
+}
+
+fn Manager.price(self, take division: Division) -> Proposal {
+  proved require division.terms == @division.terms
+  claim is_priced(result, self) and result.division == old division
+
   moved = @division.moved_ways(division)
   each_epoch = predicted_stalls(@division, @demands) - predicted_stalls(division, @demands)
   saving = i128(each_epoch) * @tariff.horizon

@@ -1,6 +1,7 @@
 import random
 import ./curve { Curve, curve_of }
 import ./samples { all_sizes, cliff, exact_sample, flat }
+import ./tariff { Epochs, RefillCycles }
 import ./terms { Promise }
 import ./ways { WayCount, has_way }
 
@@ -20,14 +21,15 @@ test "it changes for a saving above the cost, and not for one that only equals i
   var eager = two_tasks(refill: 7499, horizon: 3), even = two_tasks(refill: 7500, horizon: 3)
   expect eager.decide(loop_and_stream()) is :changed(Proposal { saving: 15_000, cost: 14_998, .. })
   expect eager.division.masks == [0b0011_1111, 0b1100_0000]
-  expect even.decide(loop_and_stream()) is :kept(Proposal { saving: 15_000, cost: 15_000, .. })
+  expect even.decide(loop_and_stream()) is :kept
+  expect even.unpaid_change() is some(Proposal { saving: 15_000, cost: 15_000, .. })
   expect even.division.masks == [0b0000_1111, 0b1111_0000]
 }
 
 test "a steady workload is left alone after one change, even if refills are free" {
   var manager = two_tasks(refill: 0, horizon: 1)
   expect manager.decide(loop_and_stream()) is :changed(_)
-  for _ in 0..20 { expect manager.decide(loop_and_stream()) is :kept(_) }
+  for _ in 0..20 { expect manager.decide(loop_and_stream()) is :kept }
 }
 
 test "the ways go to the task whose misses cost more" {
@@ -98,7 +100,8 @@ test "for tasks that don't share, a saving is the misses avoided times their pen
   })
 
   proposal = match manager.decide(curves) {
-    :changed(best) | :kept(best) => best
+    :changed(best) => best
+    :kept => manager.unpaid_change() else return
   }
 
   var saved = 0
@@ -165,6 +168,20 @@ test "no other sizes are better, for the classes that it chose or those that it 
 
     for rival in at_all_sizes(before.terms, before.class_of) {
       expect manager.merit(before, rival).0 <= chosen.0
+    }
+  })
+}
+
+test "a kept division is explained by a change that saves cycles but doesn't pay" (seed: u16) {
+  for_random_decisions(seed, (manager, before) => {
+    if manager.division != before { return }
+    if manager.unpaid_change() is some(change) {
+      expect 0 < change.saving <= change.cost
+    } else {
+      least = predicted_stalls(before, manager.demands)
+      for rival in at_all_sizes(before.terms, before.class_of) {
+        expect predicted_stalls(rival, manager.demands) >= least
+      }
     }
   })
 }

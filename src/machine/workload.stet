@@ -3,7 +3,7 @@
 import random
 import /src/geometry { Line, max_sets }
 import /src/kernel/demand { Penalty }
-import /src/kernel/manager { Epochs }
+import /src/kernel/tariff { Epochs }
 import /src/kernel/terms { TaskId }
 
 pub const max_footprint = 1 << 34  // That many lines make 1 TiB.
