@@ -56,6 +56,11 @@ fn loses_under_a_tenth(outcome: Outcome) -> Bool {
   10 * outcome.divided.accesses > 9 * outcome.shared.accesses
 }
 
+test "a loop isn't starved of ways that idle tasks hold" {
+  tasks = "task render\nloop 1900K\ntask a\nidle\ntask b\nidle\ntask c\nidle"
+  expect loses_under_a_tenth(run(tasks, machine: "").outcomes[0])
+}
+
 test "a loop isn't left a way short for a smaller gain elsewhere" {
   tasks = "task index\nwork 100\nskewed 800K\ntask render\nwork 20\nloop 1000K\ntask nap\nidle"
   expect loses_under_a_tenth(run(tasks, machine: "ways 12\n").outcomes[1])
