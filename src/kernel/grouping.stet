@@ -40,6 +40,17 @@ pub spec fn fewest_ways(terms: Terms, tasks: [TaskId]) -> Int {
   if tasks is [task] { max(terms.promises.get(task) else 0, 1) } else { 1 }
 }
 
+// A group takes a class and a task, and one with no promise takes a way that isn't promised.
+spec fn most_groups(terms: Terms) -> Int {
+  by_ways = terms.promises.count(promise => promise > 0) + terms.ways - terms.promises.sum()
+  min(min(terms.classes, terms.promises.size), by_ways)
+}
+
+// Each promised task is alone, and all the others are together.
+spec fn fewest_groups(terms: Terms) -> Int {
+  terms.promises.count(promise => promise > 0) + Int(terms.promises.has(0))
+}
+
 // Returns the groups that a division has now.
 pub fn present_groups(division: Division, demands: [Demand]) -> List<Group> {
   claim result.map(group => group.tasks) == division.members()
@@ -72,6 +83,10 @@ pub fn present_groups(division: Division, demands: [Demand]) -> List<Group> {
 pub fn groupings(terms: Terms, demands: [Demand]) -> List<List<Group>> {
   claim not result.is_empty()
   claim every groups in result { is_grouping(terms, groups) }
+
+  // There's one for every possible number of classes.
+  claim every at, groups in result { groups.size == most_groups(terms) - at }
+  claim result[result.size - 1].size == fewest_groups(terms)
 
   var promised = List<Group>(), others = List<Group>()
   for task, promise in terms.promises {

@@ -172,6 +172,23 @@ test "no other sizes are better, for the classes that it chose or those that it 
   })
 }
 
+// The promised tasks stay in their order, and the shared class is tried at each place among them.
+test "it never gains less than by putting all the unpromised tasks in one class" (seed: u16) {
+  for_random_decisions(seed, (manager, before) => {
+    promises = before.terms.promises
+    promised = before.members().map(tasks => tasks[0]).filter(task => promises[task] > 0)
+    for shared in 0..=promised.size {
+      class_of: List<Size> = List.filled_by(promises.size, task => {
+        promised.find(task).map(at => at + Int(at >= shared)) else shared
+      })
+
+      for rival in at_all_sizes(before.terms, class_of) {
+        expect manager.merit(before, rival).0 <= manager.merit(before, manager.division).0
+      }
+    }
+  })
+}
+
 test "a kept division is explained by a change that saves cycles but doesn't pay" (seed: u16) {
   for_random_decisions(seed, (manager, before) => {
     if manager.division != before { return }
