@@ -8,9 +8,6 @@
   before the run.
 - **Over how long is a saving counted?** A refill is paid once, and a saving comes in every epoch.
   The spec doesn't say how to compare them, so the scenario states a horizon, in epochs.
-- **Should tasks be grouped before the classes run out?** They aren't, as the spec says, so even an
-  idle task keeps a way. Beside 15 idle tasks, a `loop 1M` loses 83% of its speed with `classes 16`
-  and 2% with `classes 15`. Groupings could be tried whenever they'd free a way.
 - **What should be assumed of a task that touches no sampled set?** It's taken to have no misses, so
   nothing protects it. A `loop 2K` that shares a class with a very fast stream loses 75% of its
   speed with six seeds of eight, and nothing with `sampled 1024`. A minimum also protects it. The
@@ -34,6 +31,8 @@
 8. No other sizes that keep the minimums would gain more, where gain is the predicted saving less
    the refill. That goes for the classes and order that the manager settles on, and for those that
    it had. So it never keeps a division while resizing its classes would pay.
+9. Nor does it keep one while putting all the unpromised tasks in one class would pay. That class is
+   tried at every place among the promised ones, in their present order.
 
 ## Other rules
 - Before anything is measured, the minimums are given, and the other ways are spread to make the
@@ -49,8 +48,9 @@
   neighbor can spare. If that leaves a choice, the classes are made even.
 - When a division is kept, `--explain` prices each grouping at the sizes that would save the most.
   Of those that would save any cycles, it shows the one that came closest to paying.
-- Tasks are grouped only if they can't each have a class and a way. The manager may then use fewer
-  classes than there are.
+- Tasks without a promise may share a class even when classes are left over. The manager weighs a
+  grouping for every possible number of classes. Of those that gain the same, the one with more
+  classes wins. The first division has as many classes as it can.
 - The latest epoch counts for half of a prediction, the one before it for a quarter, and so on.
   `--explain` prints each epoch's own estimates, with `-` for a task that touched no sampled set.
 - No division is chosen after the last epoch.

@@ -69,16 +69,16 @@ without `for` lasts to the end of the run.
 The manager is in src/kernel/, and the simulated hardware in src/machine/. After each epoch:
 
 1. **monitor:** the depth of each hit in the sampled sets gives a task's misses at every size.
-2. **demand, grouping:** if classes run out, the tasks that would harm each other least share one.
+2. **demand, grouping:** there's a grouping for every possible number of classes, down to one for
+   all the tasks that have no minimum. The tasks that would harm each other least are joined first.
 3. **lookahead:** for classes in a given order, it finds the sizes that keep the minimums and gain
    the most. The gain is the predicted saving less the refill of the ways that move.
 4. **layout:** classes are put elsewhere in the order, for as long as that gains more.
 5. **manager:** the new division is used only if its saving exceeds the cost of the refill.
 
-The choice of partners and of the order are heuristics. Tasks that only just fit in the cache
-together can be slower in whole ways than they were sharing, and the report then shows a loss. In a
-crowded class, a way can pass back and forth, since a task's speed changes the next prediction. A
-buffer that's too small to touch a sampled set isn't protected. NOTES.md has examples.
+The choice of partners and of the order are heuristics. In a crowded class, a way can pass back and
+forth, since a task's speed changes the next prediction. A buffer that's too small to touch a
+sampled set isn't protected. NOTES.md has examples.
 
 Two tasks run at about 150 million accesses a second. With 1,024 tasks in 32 classes, an epoch takes
 about 3 seconds. Sampling 1,024 sets as well makes that 3 minutes and 1 GB.

@@ -6,8 +6,13 @@ fn tasks_of(terms: Terms, demands: [Demand]) -> List<List<List<TaskId>>> {
   groupings(terms, demands).map(groups => groups.map(group => group.tasks))
 }
 
-test "nobody is grouped while there are enough classes" {
-  expect tasks_of(Terms.new(8, 3, [0, 0, 0]), List.filled(3, streaming(9))) == [[[0], [1], [2]]]
+test "with enough classes, the groupings go from a class each to one for all" {
+  expect tasks_of(Terms.new(8, 3, [0, 0, 0]), List.filled(3, streaming(9)))
+    == [[[0], [1], [2]], [[0, 1], [2]], [[0, 1, 2]]]
+}
+
+test "if every task has a promise, there's just one grouping" {
+  expect tasks_of(Terms.new(8, 3, [1, 2]), List.filled(2, streaming(9))) == [[[0], [1]]]
 }
 
 test "streams are put together, away from the loops" {

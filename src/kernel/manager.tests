@@ -46,6 +46,13 @@ test "ways are taken from the stream next door, without shifting the other strea
     is :changed(Proposal { saving: 5000, moved: 0b0111_0000, .. })
 }
 
+// The loop needs seven of the eight ways, so the idle tasks can't each keep one.
+test "of groupings that gain the same, the one with more classes wins" {
+  var manager = Manager(Terms.new(8, 3, [0, 0, 0]), Tariff { refill: 0, horizon: 1 }, [1, 1, 1])
+  _ = manager.decide([cliff(1000, fits_in: 7), flat(0), flat(0)])
+  expect manager.division.masks.size == 2 and manager.division.mask_of(0).count_ones() == 7
+}
+
 test "a task that starts to stream is moved in with the other stream" {
   var manager = Manager(Terms.new(12, 2, [0, 0, 0]), Tariff { refill: 1, horizon: 1 }, [1, 1, 1])
   (loops, streams) = (cliff(1000, fits_in: 5), flat(9000))
@@ -85,13 +92,14 @@ test "tasks aren't regrouped for a saving that resizing gives too, even if refil
 }
 
 // The claims take the predicted stalls on trust. Here they're worked out from the samples instead.
+// The first task's minimum keeps the two apart.
 test "for tasks that don't share, a saving is the misses avoided times their penalties" (
   counts: [[u8; 33]; 2],
   penalties: [Penalty; 2],
   horizon: Epochs,
   first_minimum: u8,
 ) {
-  terms = Terms.new(32, 2, [Int(first_minimum) % 32, 0])
+  terms = Terms.new(32, 2, [1 + Int(first_minimum) % 31, 0])
   var manager = Manager(terms, Tariff { refill: 3, horizon }, penalties)
   before = manager.division
   curves = counts.map(each => {
