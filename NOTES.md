@@ -51,6 +51,7 @@
 - Tasks without a promise may share a class even when classes are left over. The manager weighs a
   grouping for every possible number of classes. Of those that gain the same, the one with more
   classes wins. The first division has as many classes as it can.
+- Where a class parts and the order makes no difference, the task listed first gets the lower ways.
 - The latest epoch counts for half of a prediction, the one before it for a quarter, and so on.
   `--explain` prints each epoch's own estimates, with `-` for a task that touched no sampled set.
 - No division is chosen after the last epoch.

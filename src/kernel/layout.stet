@@ -6,7 +6,7 @@ import ./grouping { Group, fewest_ways, is_grouping, may_share, times_in }
 import ./lookahead { Run, best_sizes, score_of_order }
 import ./tariff { Tariff, free_refills }
 import ./terms { Terms }
-import ./ways { Mask, WayCount }
+import ./ways { Mask, WayCount, max_ways }
 
 pub fn lay_out(terms: Terms, groups: [Group], current: Division?, tariff: Tariff) -> Division {
   proved require is_grouping(terms, groups)
@@ -28,7 +28,7 @@ pub fn lay_out(terms: Terms, groups: [Group], current: Division?, tariff: Tariff
   prove runs.sum(run => run.floor) == groups.sum(group => fewest_ways(terms, group.tasks))
   if current is some(now) {
     runs.sort_by(run => now.class_of[groups[run.group].tasks[0]])
-    runs = best_order(runs, terms.ways, tariff)
+    runs = best_order(runs, parted_pairs(groups, now), terms.ways, tariff)
   }
 
   proof reordered(terms, groups, in_group_order, runs)
@@ -94,40 +94,103 @@ fn held_masks(groups: [Group], current: Division) -> List<Mask> {
   })
 }
 
+// Two groups that one of the present classes is parted between. `first` has the task that's listed
+// before all the others of both.
+data Parted { first: Size, second: Size }
+
+fn parted_pairs(groups: [Group], current: Division) -> List<Parted> {
+  proved require is_grouping(current.terms, groups)
+  claim never panics
+
+  var pairs = List<Parted>()
+  for first, group in groups {
+    leader = group.tasks[0]
+    for second, other in groups {
+      was_with = other.tasks.any(task => current.class_of[task] == current.class_of[leader])
+      if was_with and leader < other.tasks[0] { pairs.push(Parted { first, second }) }
+    }
+  }
+
+  pairs
+}
+
 // Two runs may both have to be put elsewhere before a change pays, and then neither step gains by
 // itself. But each moves fewer ways for the greatest saving, so that search is tried as well.
-fn best_order(runs: [Run], cache_ways: WayCount, tariff: Tariff) -> List<Run> {
+fn best_order(runs: [Run], parted: [Parted], cache_ways: WayCount, tariff: Tariff) -> List<Run> {
   proved require not runs.is_empty() and runs.sum(run => run.floor) <= cache_ways
   claim is_permutation(result, runs)
   claim score_of_order(result, cache_ways, tariff) >= score_of_order(runs, cache_ways, tariff)
   claim never panics
 
-  for_gain = improved(runs, cache_ways, tariff)
-  for_saving = improved(runs, cache_ways, free_refills)
+  for_gain = improved(runs, parted, cache_ways, tariff)
+  for_saving = improved(runs, parted, cache_ways, free_refills)
   if score_of_order(for_saving, cache_ways, tariff) > score_of_order(for_gain, cache_ways, tariff) {
-    improved(for_saving, cache_ways, tariff)
+    improved(for_saving, parted, cache_ways, tariff)
   } else {
     for_gain
   }
 }
 
 // Puts one run after another elsewhere, for as long as that scores better.
-fn improved(runs: [Run], cache_ways: WayCount, tariff: Tariff) -> List<Run> {
+fn improved(runs: [Run], parted: [Parted], cache_ways: WayCount, tariff: Tariff) -> List<Run> {
   proved require not runs.is_empty() and runs.sum(run => run.floor) <= cache_ways
   claim is_permutation(result, runs)
   claim score_of_order(result, cache_ways, tariff) >= score_of_order(runs, cache_ways, tariff)
   claim never panics
 
   var order = copy runs
+  break_ties(edit order, parted, cache_ways, tariff)
   while better_order(order, cache_ways, tariff) is some(better) {
     invariant is_permutation(order, runs)
     invariant score_of_order(order, cache_ways, tariff) >= score_of_order(runs, cache_ways, tariff)
     decreases (1 << 105) - score_of_order(order, cache_ways, tariff)
 
     order = better
+    break_ties(edit order, parted, cache_ways, tariff)
   }
 
   order
+}
+
+// Where a class parts and the order makes no difference, the task that's listed first gets the
+// lower ways.
+fn break_ties(edit runs: List<Run>, parted: [Parted], cache_ways: WayCount, tariff: Tariff) {
+  proved require not runs.is_empty() and runs.sum(run => run.floor) <= cache_ways
+  claim is_permutation(runs, old runs)
+  claim score_of_order(runs, cache_ways, tariff) == score_of_order(old runs, cache_ways, tariff)
+  claim never panics
+
+  // One swap can allow another. Each leaves fewer pairs out of order, so these rounds are enough.
+  for _ in 0..max_ways * max_ways {
+    invariant is_permutation(runs, old runs)
+    invariant score_of_order(runs, cache_ways, tariff)
+      == score_of_order(old runs, cache_ways, tariff)
+
+    runs = tied_swap(runs, parted, cache_ways, tariff) else return
+  }
+}
+
+// Swaps a parted pair that's out of order, if there's one for which that scores the same.
+fn tied_swap(runs: [Run], parted: [Parted], cache_ways: WayCount, tariff: Tariff) -> List<Run>? {
+  proved require not runs.is_empty() and runs.sum(run => run.floor) <= cache_ways
+  claim if result is some(order) {
+    is_permutation(order, runs)
+      and score_of_order(order, cache_ways, tariff) == score_of_order(runs, cache_ways, tariff)
+  }
+
+  claim never panics
+
+  for pair in parted {
+    high = runs.find_where(run => run.group == pair.first) else continue
+    low = runs[..high].find_where(run => run.group == pair.second) else continue
+    var order = copy runs
+    order.swap(low, high)
+    if score_of_order(order, cache_ways, tariff) == score_of_order(runs, cache_ways, tariff) {
+      return order
+    }
+  }
+
+  none
 }
 
 // When one run has to grow at the expense of a distant one, all those in between are shifted.

@@ -197,6 +197,33 @@ test "it never gains less than by putting all the unpromised tasks in one class"
   })
 }
 
+// Says whether two classes that parted could swap places, to put the first task lower, and do just
+// as well.
+fn Manager.has_untidy_tie(self, before: Division) -> Bool {
+  members = @division.members()
+  for high, upper in members {
+    for low, lower in members[..high] {
+      is_parted = lower.any(task => before.class_of[task] == before.class_of[upper[0]])
+      if not is_parted or lower[0] < upper[0] { continue }
+      swapped: List<Size> = @division.class_of.map(class => {
+        if class == low { high } else if class == high { low } else { class }
+      })
+
+      best = at_all_sizes(before.terms, swapped).map(rival => @merit(before, rival)).max()
+      if best == @merit(before, @division) { return true }
+    }
+  }
+
+  false
+}
+
+// With seed 54816, one such swap allows another.
+test "where a class parts and the order makes no difference, the first task is lower" (seed: u16) {
+  for_random_decisions(each(seed, 54_816), (manager, before) => {
+    expect not manager.has_untidy_tie(before)
+  })
+}
+
 test "a kept division is explained by a change that saves cycles but doesn't pay" (seed: u16) {
   for_random_decisions(seed, (manager, before) => {
     if manager.division != before { return }
