@@ -71,6 +71,7 @@ The manager is in src/kernel/, and the simulated hardware in src/machine/. After
 1. **monitor:** the depth of each hit in the sampled sets gives a task's misses at every size.
 2. **demand, grouping:** there's a grouping for every possible number of classes, down to one for
    all the tasks that have no minimum. The tasks that would harm each other least are joined first.
+   If there's room for another class, each task that shares is also tried in one of its own.
 3. **lookahead:** for classes in a given order, it finds the sizes that keep the minimums and gain
    the most. The gain is the predicted saving less the refill of the ways that move.
 4. **layout:** classes are put elsewhere in the order, for as long as that gains more.

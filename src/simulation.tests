@@ -61,6 +61,13 @@ test "a loop isn't starved of ways that idle tasks hold" {
   expect loses_under_a_tenth(run(tasks, machine: "").outcomes[0])
 }
 
+// The two loops only fit together, so all four tasks have come to share the cache by epoch 7.
+test "a task that wakes as a stream is parted from its class as soon as that pays" {
+  tasks = "task a\nloop 7503\ntask b\nidle for 7\nstream\ntask c\nloop 8998\ntask d\nidle"
+  ways = run(tasks, machine: "sets 16\ncycles 78000\nepochs 8\nclasses 2\n").ways
+  expect ways[6] == [16, 16, 16, 16] and ways[7] == [15, 1, 15, 15]
+}
+
 test "a loop isn't left a way short for a smaller gain elsewhere" {
   tasks = "task index\nwork 100\nskewed 800K\ntask render\nwork 20\nloop 1000K\ntask nap\nidle"
   expect loses_under_a_tenth(run(tasks, machine: "ways 12\n").outcomes[1])

@@ -40,6 +40,14 @@ pub spec fn fewest_ways(terms: Terms, tasks: [TaskId]) -> Int {
   if tasks is [task] { max(terms.promises.get(task) else 0, 1) } else { 1 }
 }
 
+pub fn floor_of(terms: Terms, group: Group) -> WayCount {
+  proved require may_share(terms, group.tasks)
+  claim result == fewest_ways(terms, group.tasks)
+  claim never panics
+
+  max(group.tasks.sum(task => terms.promises[task]), 1)
+}
+
 // A group takes a class and a task, and one with no promise takes a way that isn't promised.
 spec fn most_groups(terms: Terms) -> Int {
   by_ways = terms.promises.count(promise => promise > 0) + terms.ways - terms.promises.sum()
@@ -143,6 +151,29 @@ pub fn groupings(terms: Terms, demands: [Demand]) -> List<List<Group>> {
     if pool.groups.size == 1 { return found }
     pool.merge_best_pair(demands)
   }
+}
+
+// Returns each way to give one task that shares a class a class of its own, if there's room for
+// another. `groupings` takes no account of who shares now, so it can miss these.
+pub fn partings(terms: Terms, present: [Group], demands: [Demand]) -> List<List<Group>> {
+  proved require is_grouping(terms, present)
+  claim every groups in result { is_grouping(terms, groups) }
+
+  var found = List<List<Group>>()
+  floors = present.sum(group => floor_of(terms, group))
+  if present.size == terms.classes or floors == terms.ways { return found }
+  for class, group in present {
+    if group.tasks.size == 1 { continue }
+    for at in 0..group.tasks.size {
+      var groups = copy present, rest = copy group.tasks
+      task = rest.remove(at)
+      groups[class] = Group(rest, demands)
+      groups.push(Group([task], demands))
+      found.push(groups)
+    }
+  }
+
+  found
 }
 
 // Returns how many classes the tasks with no promise can have. Each needs a way, too.

@@ -29,6 +29,16 @@ test "tasks are also grouped when the ways run out" {
   expect tasks_of(Terms.new(4, 16, [3, 0, 0]), List.filled(3, streaming(9))) == [[[0], [1, 2]]]
 }
 
+test "any task that shares can be parted, if there's a class and a way for it" {
+  demands = List.filled(4, streaming(9))
+  present = [Group([0], demands), Group([1, 2, 3], demands)]
+  found = partings(Terms.new(4, 3, [2, 0, 0, 0]), present, demands)
+  expect found.map(groups => groups.map(group => group.tasks))
+    == [[[0], [2, 3], [1]], [[0], [1, 3], [2]], [[0], [1, 2], [3]]]
+  expect partings(Terms.new(4, 2, [2, 0, 0, 0]), present, demands) == []
+  expect partings(Terms.new(4, 3, [3, 0, 0, 0]), present, demands) == []
+}
+
 test "tasks that nothing is known about are spread over the classes" {
   first = tasks_of(Terms.new(8, 3, List.filled(6, 0)), List.filled(6, streaming(0)))[0]
   expect first.map(tasks => tasks.size) == [2, 2, 2]

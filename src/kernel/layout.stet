@@ -2,7 +2,7 @@
 part proofs/layout
 
 import ./division { Division }
-import ./grouping { Group, fewest_ways, is_grouping, may_share, times_in }
+import ./grouping { Group, fewest_ways, floor_of, is_grouping, times_in }
 import ./lookahead { Run, best_sizes, score_of_order }
 import ./tariff { Tariff, free_refills }
 import ./terms { Terms }
@@ -33,14 +33,6 @@ pub fn lay_out(terms: Terms, groups: [Group], current: Division?, tariff: Tariff
 
   proof reordered(terms, groups, in_group_order, runs)
   place(terms, groups, runs, tariff)
-}
-
-fn floor_of(terms: Terms, group: Group) -> WayCount {
-  proved require may_share(terms, group.tasks)
-  claim result == fewest_ways(terms, group.tasks)
-  claim never panics
-
-  max(group.tasks.sum(task => terms.promises[task]), 1)
 }
 
 // Says whether each group has just one of the runs, of at least its minimum, and they fit in the

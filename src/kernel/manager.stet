@@ -2,7 +2,7 @@
 // that pays for refilling the ways that move.
 import ./demand { Demand, Penalty, shared_stalls }
 import ./division { Division }
-import ./grouping { Group, groupings, is_grouping, present_groups }
+import ./grouping { Group, groupings, is_grouping, partings, present_groups }
 import ./layout { lay_out }
 import ./monitor { Sample }
 import ./tariff { Tariff, free_refills }
@@ -56,15 +56,12 @@ pub fn Manager.end_epoch(edit self, samples: [Sample]) -> Decision {
     before = Manager { ..self, division: old @division }
     is_priced(best, before)
       and gain(best) >= gain(before.resizing())
-      and every groups in groupings(@division.terms, @demands) {
-        gain(best) >= gain(before.propose(groups))
-      }
+      and every groups in before.regroupings() { gain(best) >= gain(before.propose(groups)) }
   }
 
   // It never stays as it is while resizing or one of the groupings would pay.
   claim if result is :kept {
-    gain(@resizing()) <= 0
-      and every groups in groupings(@division.terms, @demands) { gain(@propose(groups)) <= 0 }
+    gain(@resizing()) <= 0 and every groups in @regroupings() { gain(@propose(groups)) <= 0 }
   }
 
   // No change alters the promises or the stated costs.
@@ -85,7 +82,7 @@ pub fn Manager.unpaid_change(self) -> Proposal? {
   claim if result is some(change) { is_priced(change, self) and change.saving > 0 }
 
   var best: Proposal? = none
-  for groups in [present_groups(@division, @demands)] + groupings(@division.terms, @demands) {
+  for groups in [present_groups(@division, @demands)] + @regroupings() {
     change = @price(lay_out(@division.terms, groups, @division, free_refills))
     if change.saving <= 0 { continue }
     if best is some(rival) and change.saving - change.cost <= rival.saving - rival.cost { continue }
@@ -100,19 +97,26 @@ pub fn Manager.unpaid_change(self) -> Proposal? {
 fn Manager.best_proposal(self) -> Proposal {
   claim is_priced(result, self)
   claim gain(result) >= gain(@resizing())
-  claim every groups in groupings(@division.terms, @demands) {
-    gain(result) >= gain(@propose(groups))
-  }
+  claim every groups in @regroupings() { gain(result) >= gain(@propose(groups)) }
 
   claim result == @resizing() or gain(result) > gain(@resizing())
 
   var best = @resizing()
-  for groups in groupings(@division.terms, @demands) {
+  for groups in @regroupings() {
     proposal = @propose(groups)
     if proposal.saving - proposal.cost > best.saving - best.cost { best = proposal }
   }
 
   best
+}
+
+// Returns the other groupings to try. Those with more classes come first, so that they win a tie.
+fn Manager.regroupings(self) -> List<List<Group>> {
+  claim every groups in result { is_grouping(@division.terms, groups) }
+  claim every groups in groupings(@division.terms, @demands) { result.has(groups) }
+
+  parted = partings(@division.terms, present_groups(@division, @demands), @demands)
+  (groupings(@division.terms, @demands) + parted).sorted_by(groups => -groups.size)
 }
 
 // Proposes new sizes for the classes, with the tasks that they have now.

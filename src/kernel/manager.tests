@@ -197,6 +197,22 @@ test "it never gains less than by putting all the unpromised tasks in one class"
   })
 }
 
+// The other classes stay in their order, and the new one is tried at each place among them.
+test "it never gains less than by giving one task a class of its own" (seed: u16) {
+  for_random_decisions(seed, (manager, before) => {
+    chosen = manager.merit(before, manager.division).0
+    for task in 0..before.class_of.size {
+      for place in 0..=before.masks.size {
+        var class_of: List<Size> = before.class_of.map(class => class + Int(class >= place))
+        class_of[task] = place
+        for rival in at_all_sizes(before.terms, class_of) {
+          expect manager.merit(before, rival).0 <= chosen
+        }
+      }
+    }
+  })
+}
+
 // Says whether two classes that parted could swap places, to put the first task lower, and do just
 // as well.
 fn Manager.has_untidy_tie(self, before: Division) -> Bool {
