@@ -74,7 +74,7 @@ The manager is in src/kernel/, and the simulated hardware in src/machine/. After
    If there's room for another class, each task that shares is also tried in one of its own.
 3. **lookahead:** for classes in a given order, it finds the sizes that keep the minimums and gain
    the most. The gain is the predicted saving less the refill of the ways that move.
-4. **layout:** classes are put elsewhere in the order, for as long as that gains more.
+4. **layout, order:** classes are put elsewhere in the order, for as long as that gains more.
 5. **manager:** the new division is used only if its saving exceeds the cost of the refill.
 
 The choice of partners and of the order are heuristics. In a crowded class, a way can pass back and

@@ -2,7 +2,9 @@ import random
 import ./demand { Demand }
 import ./grouping { groupings, present_groups }
 import ./samples { all_sizes, looping, streaming }
+import ./tariff { free_refills }
 import ./terms { Promise }
+import ./ways { WayCount }
 
 fn each_alone(demands: [Demand]) -> List<Group> {
   List.filled_by(demands.size, task => Group([task], demands))
