@@ -1,7 +1,7 @@
 import random
 import ./demand { Demand }
 import ./grouping { groupings, present_groups }
-import ./samples { all_sizes, looping, streaming }
+import ./samples { all_sizes, classes_of, looping, streaming }
 import ./tariff { free_refills }
 import ./terms { Promise }
 import ./ways { WayCount }
@@ -57,10 +57,7 @@ test "only a group that's a class already holds any ways" {
 // Tries every size for groups in this order, and returns the fewest ways that have to move for each
 // to do as well as it does in `next`.
 fn fewest_moved(current: Division, next: Division, order: [Group]) -> Int {
-  class_of: List<Size> = List.filled_by(current.class_of.size, task => {
-    order.find_where(group => group.tasks.has(task)) else panic("no group")
-  })
-
+  class_of = classes_of(order)
   var fewest = current.terms.ways
   for sizes in all_sizes(order.size, current.terms.ways) {
     rival = Division.of(current.terms, sizes, class_of) else continue

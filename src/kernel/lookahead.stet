@@ -44,6 +44,45 @@ pub fn score_of_order(runs: [Run], cache_ways: WayCount, tariff: Tariff) -> i128
   best_scores(runs, spare, tariff)[runs.size - 1][spare]
 }
 
+// Returns a score that no order of the runs can beat, since it has each of them keep as many of its
+// ways as its size allows.
+pub fn score_limit(runs: [Run], cache_ways: WayCount, tariff: Tariff) -> i128 {
+  proved require not runs.is_empty() and runs.sum(run => run.floor) <= cache_ways
+  claim is_small(result, max_ways)
+  claim never panics
+
+  most_spare = cache_ways - runs.sum(run => run.floor)
+  var scores = runs[0].scores_in_place(most_spare, tariff)
+  for run in runs[1..] {
+    (lower, own) = (scores, run.scores_in_place(most_spare, tariff))
+    for spare in 0..=most_spare {
+      var best = lower[0] + own[spare]
+      for below in 1..=spare { best = max(best, lower[below] + own[spare - below]) }
+      scores[spare] = best
+    }
+  }
+
+  scores[most_spare]
+}
+
+fn Run.scores_in_place(self, most_spare: Size, tariff: Tariff) -> Scores {
+  proved require @floor + most_spare <= 32
+  claim every score in result { is_small(score, 1) }
+
+  var scores: Scores = [0; max_ways + 1]
+  for spare in 0..=most_spare {
+    ways = @floor + spare
+    scores[spare] = @score_keeping(min(ways, @held.count_ones()), ways, tariff)
+  }
+
+  scores
+}
+
+// Returns the cycles that a score stands for: the runs' stalls over the horizon, and their refill.
+pub fn cycles_of(score: i128, cache_ways: WayCount, tariff: Tariff) -> i128 {
+  cache_ways * tariff.refill - ((score + max_ways * max_ways) >> cycle_bits)
+}
+
 // Item n is the best score for some of the lowest runs, if they have n ways beyond their floors.
 type Scores = [i128; max_ways + 1]
 
@@ -97,12 +136,15 @@ fn best_split(lower: Scores, run: Run, start: Size, spare: Size, tariff: Tariff)
 const points_per_kept_way = max_ways * max_ways + 1
 
 // One cycle outweighs keeping every way.
-const points_per_cycle = 1 << 16
+const cycle_bits = 16
 
 inline fn Run.score(self, first: Int, ways: WayCount, tariff: Tariff) -> i128 {
-  kept = (run_of_ways(first, ways) & @held).count_ones()
+  @score_keeping((run_of_ways(first, ways) & @held).count_ones(), ways, tariff)
+}
+
+inline fn Run.score_keeping(self, kept: Int, ways: WayCount, tariff: Tariff) -> i128 {
   cycles = i128(kept * tariff.refill) - i128(@stalls[ways]) * tariff.horizon
-  cycles * points_per_cycle + (kept * points_per_kept_way - ways * ways)
+  cycles * (1 << cycle_bits) + (kept * points_per_kept_way - ways * ways)
 }
 
 // A loose limit on the score of runs whose floors add up to this, which shows that no sum

@@ -3,7 +3,7 @@
 import ./demand { Demand, Penalty, shared_stalls }
 import ./division { Division }
 import ./grouping { Group, groupings, is_grouping, partings, present_groups }
-import ./layout { lay_out }
+import ./layout { fewest_cycles, lay_out }
 import ./monitor { Sample }
 import ./tariff { Tariff, free_refills }
 import ./terms { Terms }
@@ -56,12 +56,15 @@ pub fn Manager.end_epoch(edit self, samples: [Sample]) -> Decision {
     before = Manager { ..self, division: old @division }
     is_priced(best, before)
       and gain(best) >= gain(before.resizing())
-      and every groups in before.regroupings() { gain(best) >= gain(before.propose(groups)) }
+      and every groups in before.regroupings() {
+        gain(best) >= gain(before.propose(groups, before.stalls()))
+      }
   }
 
   // It never stays as it is while resizing or one of the groupings would pay.
   claim if result is :kept {
-    gain(@resizing()) <= 0 and every groups in @regroupings() { gain(@propose(groups)) <= 0 }
+    gain(@resizing()) <= 0
+      and every groups in @regroupings() { gain(@propose(groups, @stalls())) <= 0 }
   }
 
   // No change alters the promises or the stated costs.
@@ -81,12 +84,14 @@ pub fn Manager.end_epoch(edit self, samples: [Sample]) -> Decision {
 pub fn Manager.unpaid_change(self) -> Proposal? {
   claim if result is some(change) { is_priced(change, self) and change.saving > 0 }
 
+  stalls = @stalls()
   var best: Proposal? = none
   for groups in [present_groups(@division, @demands)] + @regroupings() {
-    change = @price(lay_out(@division.terms, groups, @division, free_refills))
-    if change.saving <= 0 { continue }
-    if best is some(rival) and change.saving - change.cost <= rival.saving - rival.cost { continue }
-    best = change
+    if @gain_limit(groups, stalls, free_refills) <= 0 { continue }
+    to_beat = best.map(rival => rival.saving - rival.cost) else i128.min_value()
+    if @gain_limit(groups, stalls, @tariff) <= to_beat { continue }
+    change = @price(lay_out(@division.terms, groups, @division, free_refills), stalls)
+    if change.saving > 0 and change.saving - change.cost > to_beat { best = change }
   }
 
   best
@@ -97,13 +102,14 @@ pub fn Manager.unpaid_change(self) -> Proposal? {
 fn Manager.best_proposal(self) -> Proposal {
   claim is_priced(result, self)
   claim gain(result) >= gain(@resizing())
-  claim every groups in @regroupings() { gain(result) >= gain(@propose(groups)) }
+  claim every groups in @regroupings() { gain(result) >= gain(@propose(groups, @stalls())) }
 
   claim result == @resizing() or gain(result) > gain(@resizing())
 
+  stalls = @stalls()
   var best = @resizing()
   for groups in @regroupings() {
-    proposal = @propose(groups)
+    proposal = @propose(groups, stalls)
     if proposal.saving - proposal.cost > best.saving - best.cost { best = proposal }
   }
 
@@ -123,25 +129,39 @@ fn Manager.regroupings(self) -> List<List<Group>> {
 fn Manager.resizing(self) -> Proposal {
   claim is_priced(result, self)
 
-  @propose(present_groups(@division, @demands))
+  @propose(present_groups(@division, @demands), @stalls())
 }
 
-fn Manager.propose(self, groups: [Group]) -> Proposal {
-  proved require is_grouping(@division.terms, groups)
+// Most groupings couldn't pay in any order. For those it proposes no change, without a search.
+fn Manager.propose(self, groups: [Group], stalls: Int) -> Proposal {
+  proved require is_grouping(@division.terms, groups) and stalls == @stalls()
   claim is_priced(result, self)
 
-  @price(lay_out(@division.terms, groups, @division, @tariff))
+  if @gain_limit(groups, stalls, @tariff) <= 0 {
+    return Proposal { division: @division, moved: 0, saving: 0, cost: 0 }
+  }
+
+  @price(lay_out(@division.terms, groups, @division, @tariff), stalls)
 }
 
-fn Manager.price(self, take division: Division) -> Proposal {
-  proved require division.terms == @division.terms
-  claim is_priced(result, self) and result.division == old division
+// No layout of these groups gains more than this.
+fn Manager.gain_limit(self, groups: [Group], stalls: Int, tariff: Tariff) -> i128 {
+  proved require is_grouping(@division.terms, groups)
+
+  i128(stalls) * tariff.horizon - fewest_cycles(groups, @division, tariff)
+}
+
+fn Manager.price(self, take division: Division, stalls: Int) -> Proposal {
+  proved require division.terms == @division.terms and stalls == @stalls()
+  claim is_priced(result, self)
 
   moved = @division.moved_ways(division)
-  each_epoch = predicted_stalls(@division, @demands) - predicted_stalls(division, @demands)
-  saving = i128(each_epoch) * @tariff.horizon
+  saving = i128(stalls - predicted_stalls(division, @demands)) * @tariff.horizon
   Proposal { division, moved, saving, cost: moved.count_ones() * @tariff.refill }
 }
+
+// This is slow, so a decision works it out once and passes it on as `stalls`.
+fn Manager.stalls(self) -> Int { predicted_stalls(@division, @demands) }
 
 spec fn gain(proposal: Proposal) -> Int { proposal.saving - proposal.cost }
 

@@ -1,6 +1,6 @@
 import random
 import ./curve { Curve, curve_of }
-import ./samples { all_sizes, cliff, exact_sample, flat }
+import ./samples { all_sizes, classes_of, cliff, exact_sample, flat }
 import ./tariff { Epochs, RefillCycles }
 import ./terms { Promise }
 import ./ways { WayCount, has_way }
@@ -211,6 +211,19 @@ test "it never gains less than by giving one task a class of its own" (seed: u16
       }
     }
   })
+}
+
+test "no grouping gains more than its limit, at any sizes in any order" (seed: u16) {
+  var rng = random.new(seed), manager = random_manager(edit rng)
+  _ = manager.decide(random_misses(manager.division.terms, edit rng))
+  var tried = manager.regroupings()
+  for edit groups in tried {
+    limit = manager.gain_limit(groups, manager.stalls(), manager.tariff)
+    rng.shuffle(edit groups)
+    for rival in at_all_sizes(manager.division.terms, classes_of(groups)) {
+      expect manager.merit(manager.division, rival).0 <= limit
+    }
+  }
 }
 
 // Says whether two classes that parted could swap places, to put the first task lower, and do just

@@ -1,5 +1,5 @@
 // Looks for an order of the runs in which their best sizes gain more. It may miss the best one.
-import ./lookahead { Run, score_of_order }
+import ./lookahead { Run, score_limit, score_of_order }
 import ./tariff { Tariff, free_refills }
 import ./ways { WayCount, max_ways }
 
@@ -104,6 +104,7 @@ fn better_order(runs: [Run], cache_ways: WayCount, tariff: Tariff) -> List<Run>?
   claim never panics
 
   var best: List<Run>? = none, best_score = score_of_order(runs, cache_ways, tariff)
+  if best_score == score_limit(runs, cache_ways, tariff) { return none }
   for from in 0..runs.size {
     invariant if best is some(order) { is_permutation(order, runs) }
 

@@ -2,6 +2,7 @@
 import /src/geometry { Line }
 import ./curve { Curve, curve_of }
 import ./demand { Demand, Penalty }
+import ./grouping { Group }
 import ./monitor { Sample }
 import ./ways { WayCount }
 
@@ -37,6 +38,13 @@ pub fn all_sizes(count: Int, ways: Int) -> List<List<WayCount>> {
   }
 
   found
+}
+
+// Returns each task's class, if the groups are laid out in this order.
+pub fn classes_of(order: [Group]) -> List<Size> {
+  List.filled_by(order.sum(group => group.tasks.size), task => {
+    order.find_where(group => group.tasks.has(task)) else panic("no group")
+  })
 }
 
 // Runs the lines through a plain cache that the task has to itself.
