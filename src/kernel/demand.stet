@@ -76,7 +76,10 @@ inline fn Filler.parts_at(self, now: Int) -> Int {
 // stream takes the most. This follows an empty set as it fills. When a task completes a way, the
 // accesses that needed that way would hit in a class that's as large as everything read so far.
 fn fill_set(edit fillers: [Filler], demands: [Demand], set: Size, edit changes: Curve) {
+  // Once no more misses can be avoided, the rest of the filling changes nothing.
+  var avoidable = fillers.sum(filler => filler.misses - demands[filler.task].by_set[set][max_ways])
   for _ in 0..max_ways {
+    if avoidable == 0 { return }
     next = fillers.find_min_by(filler => filler.next_way_at) else return
     filler = fillers[next]
     if filler.misses == 0 { return }
@@ -84,9 +87,12 @@ fn fill_set(edit fillers: [Filler], demands: [Demand], set: Size, edit changes: 
     demand = demands[filler.task]
     (now, ways) = (filler.next_way_at, filler.ways + 1)
     fillers[next] = Filler(filler.task, ways, since: now, misses: demand.by_set[set][ways])
+    avoided = filler.misses - fillers[next].misses
+    if avoided == 0 { continue }
+    avoidable -= avoided
     parts_needed = fillers.sum(each => each.parts_at(now))
     if parts_needed >= (max_ways + 1) * parts_per_way { return }
-    credit(edit changes, parts_needed, (filler.misses - fillers[next].misses) * demand.penalty)
+    credit(edit changes, parts_needed, avoided * demand.penalty)
   }
 }
 
