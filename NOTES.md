@@ -52,8 +52,9 @@
   grouping for every possible number of classes. Of those that gain the same, the one with more
   classes wins. The first division has as many classes as it can.
 - While there's a class and a way to spare, it also weighs giving any one task that shares a class
-  of its own, with the others grouped as they are. With none to spare, a task leaves its class only
-  by one of those groupings.
+  of its own, with the others grouped as they are. If more than 32 tasks share, it takes the 32
+  whose parting could gain the most. With none to spare, a task leaves its class only by one of
+  those groupings.
 - Where a class parts and the order makes no difference, the task listed first gets the lower ways.
 - The latest epoch counts for half of a prediction, the one before it for a quarter, and so on.
   `--explain` prints each epoch's own estimates, with `-` for a task that touched no sampled set.

@@ -61,3 +61,15 @@ echo "a phase for each of the most epochs"
   yes 'stream for 1' | head -n 1000000
 } | timeout 60 "$PROGRAM" > out
 check_divisions 16 1
+
+# This takes a few seconds, unless each idle task is laid out in a class of its own.
+echo "the most tasks, with a class to spare and a change after every epoch"
+{
+  printf 'ways 32\nclasses 16\nepochs 8\nrefill 1000\n'
+  for i in $(seq 1 14); do
+    printf 'task p%s\nminimum 1\n' "$i"
+    for phase in 1 2 3; do printf 'loop %sK for 1\n' $((20 + i * phase * 331 % 760)); done
+  done
+  for i in $(seq 15 1024); do printf 'task i%s\nidle\n' "$i"; done
+} | timeout 30 "$PROGRAM" > out
+check_divisions 32 1024

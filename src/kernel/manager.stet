@@ -116,12 +116,21 @@ fn Manager.best_proposal(self) -> Proposal {
   best
 }
 
+// Laying out a parting for each of a thousand tasks takes seconds, so only those that could gain
+// the most are tried.
+const most_partings = 32
+
 // Returns the other groupings to try. Those with more classes come first, so that they win a tie.
 fn Manager.regroupings(self) -> List<List<Group>> {
   claim every groups in result { is_grouping(@division.terms, groups) }
   claim every groups in groupings(@division.terms, @demands) { result.has(groups) }
 
-  parted = partings(@division.terms, present_groups(@division, @demands), @demands)
+  var parted = partings(@division.terms, present_groups(@division, @demands), @demands)
+  if parted.size > most_partings {
+    parted.sort_by(groups => fewest_cycles(groups, @division, @tariff))
+    parted.truncate(most_partings)
+  }
+
   (groupings(@division.terms, @demands) + parted).sorted_by(groups => -groups.size)
 }
 

@@ -62,6 +62,23 @@ test "a task that starts to stream is moved in with the other stream" {
   expect manager.division.members().sorted() == [[0], [1, 2]]
 }
 
+// At first the loop needs every way, so all the tasks come to share one class.
+test "of very many partings, those that could gain the most are tried" {
+  terms = Terms.new(8, 2, List.filled(60, 0))
+  var manager = Manager(terms, Tariff { refill: 1, horizon: 1 }, List.filled(60, 1))
+  var misses = List.filled(60, flat(0))
+  misses[0] = cliff(1000, fits_in: 8)
+  _ = manager.decide(misses)
+  expect manager.division.masks.size == 1
+
+  (misses[0], misses[50]) = (cliff(4000, fits_in: 7), flat(9000))
+  _ = manager.decide(misses)
+  expect manager.division.mask_of(50).count_ones() == 1
+
+  manager.division = Division.of(terms, [8], List.filled(60, 0)) else panic("refused")
+  expect manager.regroupings().any(groups => groups.any(group => group.tasks == [50]))
+}
+
 // The first task starts in four ways beside a slow stream, and a fast stream has the other four.
 // Giving that class two more moves two ways. Putting the streams together moves all eight.
 fn beside_a_slow_stream(misses: Curve, refill: RefillCycles) -> Decision {
