@@ -110,6 +110,7 @@ pub fn groupings(terms: Terms, demands: [Demand]) -> List<List<Group>> {
     invariant promised.size == terms.promises[..task].count(each => each > 0)
     invariant promised.sum(group => fewest_ways(terms, group.tasks)) == terms.promises[..task].sum()
     invariant others.is_empty() == not terms.promises[..task].has(0)
+    invariant promised.size + others.size == task
 
     edit kind = if promise > 0 { promised } else { others }
     kind.push(Group([task], demands))
@@ -126,7 +127,7 @@ pub fn groupings(terms: Terms, demands: [Demand]) -> List<List<Group>> {
   spec singles = others
   for at, group in take others {
     invariant every task: Int { times_in(pool.groups, task) == times_in(singles[..at], task) }
-    invariant pool.groups.size <= room and (at == 0 or pool.groups.size >= 1)
+    invariant pool.groups.size == min(at, room)
     invariant pool.groups.size < 2 or not pool.mergers.is_empty()
 
     prove every task: Int {
@@ -144,6 +145,8 @@ pub fn groupings(terms: Terms, demands: [Demand]) -> List<List<Group>> {
     invariant 1 <= pool.groups.size <= room
     invariant pool.groups.size < 2 or not pool.mergers.is_empty()
     invariant every groups in found { is_grouping(terms, groups) }
+    invariant promised.size + pool.groups.size == most_groups(terms) - found.size
+    invariant every at, groups in found { groups.size == most_groups(terms) - at }
 
     merged = pool.groups.sorted_by(group => group.tasks[0])
     proof joins_up(terms, promised, merged)
@@ -169,6 +172,8 @@ pub fn partings(terms: Terms, present: [Group], demands: [Demand]) -> List<List<
       task = rest.remove(at)
       groups[class] = Group(rest, demands)
       groups.push(Group([task], demands))
+      proof parts_soundly(terms, present, class, at, groups[class], groups[present.size])
+      prove groups == present.with_item_at(class, groups[class]) + [groups[present.size]]
       found.push(groups)
     }
   }

@@ -53,9 +53,13 @@ pub fn score_limit(runs: [Run], cache_ways: WayCount, tariff: Tariff) -> i128 {
 
   most_spare = cache_ways - runs.sum(run => run.floor)
   var scores = runs[0].scores_in_place(most_spare, tariff)
-  for run in runs[1..] {
-    (lower, own) = (scores, run.scores_in_place(most_spare, tariff))
+  for at in 1..runs.size {
+    invariant every score in scores { is_small(score, at) }
+
+    (lower, own) = (scores, runs[at].scores_in_place(most_spare, tariff))
     for spare in 0..=most_spare {
+      invariant every score in scores { is_small(score, at + 1) }
+
       var best = lower[0] + own[spare]
       for below in 1..=spare { best = max(best, lower[below] + own[spare - below]) }
       scores[spare] = best
@@ -138,12 +142,22 @@ const points_per_kept_way = max_ways * max_ways + 1
 // One cycle outweighs keeping every way.
 const cycle_bits = 16
 
-inline fn Run.score(self, first: Int, ways: WayCount, tariff: Tariff) -> i128 {
+fn Run.score(self, first: Int, ways: WayCount, tariff: Tariff) -> i128 {
+  proved require 0 <= first <= max_ways - ways
+  claim is_small(result, 1)
+  claim never panics
+
   @score_keeping((run_of_ways(first, ways) & @held).count_ones(), ways, tariff)
 }
 
-inline fn Run.score_keeping(self, kept: Int, ways: WayCount, tariff: Tariff) -> i128 {
-  cycles = i128(kept * tariff.refill) - i128(@stalls[ways]) * tariff.horizon
+fn Run.score_keeping(self, kept: Int, ways: WayCount, tariff: Tariff) -> i128 {
+  proved require 0 <= kept <= max_ways
+  claim is_small(result, 1)
+  claim never panics
+
+  stalls = i128(@stalls[ways]) * tariff.horizon
+  prove -(1 << 63) * 1_000_000 <= stalls <= (1 << 63) * 1_000_000
+  cycles = i128(kept * tariff.refill) - stalls
   cycles * (1 << cycle_bits) + (kept * points_per_kept_way - ways * ways)
 }
 

@@ -127,8 +127,9 @@ fn Manager.regroupings(self) -> List<List<Group>> {
 
   var parted = partings(@division.terms, present_groups(@division, @demands), @demands)
   if parted.size > most_partings {
-    parted.sort_by(groups => fewest_cycles(groups, @division, @tariff))
-    parted.truncate(most_partings)
+    cycles = parted.map(groups => fewest_cycles(groups, @division, @tariff))
+    best_first = List.filled_by(parted.size, at => at).sorted_by(at => cycles[at])
+    parted = best_first[..most_partings].map(at => parted[at])
   }
 
   (groupings(@division.terms, @demands) + parted).sorted_by(groups => -groups.size)
