@@ -95,6 +95,12 @@ about 3 seconds. Sampling 1,024 sets as well makes that 3 minutes and 1 GB.
 - **Promises hold on the machine.** The divided machine always has the manager's masks. An access
   changes no line outside its task's mask, and a promised task's ways never hold another task's
   data. Which of its own lines a task loses on a miss is only tested.
+- **The sizes are the best for their order.** Given each class's predicted stalls and the ways that
+  it holds now, no other sizes that keep the minimums gain more. Of those that gain the same, none
+  keep more ways in place, and of those, none are more even. That the search is given the right
+  stalls and ways, so that its gain is the one in the report, is only tested.
+- **There's a grouping for every possible number of classes,** and the manager weighs each of them.
+  It passes over one if a quick limit says that no order of it could pay. That limit is only tested.
 - **A change has to pay.** The division changes only when the predicted saving over the horizon
   exceeds the stated cost of the ways that move, which are exactly those that some task gains or
   loses. Of the proposals that it tries, the manager goes by one that gains the most after its
@@ -122,11 +128,13 @@ or outside randomness can change the report.
   12% and 16% too high.
 - Minimums are refused only if no layout could keep them, for up to three tasks and five ways.
 - No other sizes gain more, for the classes and order that the manager chose or those that it had.
-  That's tried on up to five tasks and eleven ways, as is what `--explain` says of a kept division.
+  Nor does putting all the unpromised tasks in one class, or giving one task a class of its own.
+  That's tried on up to five tasks and eleven ways, as are the order of classes that part and what
+  `--explain` says of a kept division.
 - No sizes that are as good for every class would move fewer ways, in the order that's chosen or
   with any one class put elsewhere. That's tried on up to five classes and eleven ways.
 - Beside promises, the other tasks are grouped as in a cache of just the ways that are left.
-- The choice of groups, sizes and order, the generated accesses, the reading of scenarios and the
+- The choice of partners and order, the generated accesses, the reading of scenarios and the
   printed report.
 
 ## What's checked at run time

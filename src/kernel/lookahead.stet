@@ -3,6 +3,8 @@
 // Handing ways to the highest bidder would starve a task that gains nothing until all of its data
 // fits. So this looks ahead over every size, working up from the lowest class. A run's place, and
 // so its refill, depends only on how many ways those below it have.
+part proofs/lookahead
+
 import ./curve { Curve }
 import ./tariff { Tariff }
 import ./ways { Mask, WayCount, max_ways, run_of_ways }
@@ -12,25 +14,80 @@ import ./ways { Mask, WayCount, max_ways, run_of_ways }
 // refill.
 pub data Run { group: Size, floor: WayCount, held: Mask, stalls: Curve }
 
+// Says whether these sizes give each run its floor, and fill the cache.
+spec fn fits(runs: [Run], sizes: [WayCount], cache_ways: Int) -> Bool {
+  sizes.size == runs.size
+    and sizes.sum() == cache_ways
+    and every at, run in runs { sizes[at] >= run.floor }
+}
+
+// What some sizes come to: the stalls in an epoch, the ways that stay in place, and the sum of the
+// sizes' squares, which is least when they're even.
+spec data Tally { stalls: Int, kept: Int, squares: Int }
+
+// Adds up runs that lie side by side, starting at way `first`.
+spec fn tally(runs: [Run], sizes: [WayCount], first: Int) -> Tally {
+  if runs.is_empty() or sizes.is_empty() { return Tally { stalls: 0, kept: 0, squares: 0 } }
+  upper = tally(runs[1..], sizes[1..], first + sizes[0])
+  Tally {
+    stalls: runs[0].stalls[sizes[0]] + upper.stalls,
+    kept: kept_ways(runs[0], first, sizes[0]) + upper.kept,
+    squares: sizes[0] * sizes[0] + upper.squares,
+  }
+}
+
+spec fn kept_ways(run: Run, first: Int, ways: WayCount) -> Int {
+  if 0 <= first <= max_ways - ways { (run_of_ways(first, ways) & run.held).count_ones() } else { 0 }
+}
+
+// It gains more, or else moves fewer ways, or else is more even.
+spec fn Tally.beats(self, other: Tally, tariff: Tariff) -> Bool {
+  gain = (other.stalls - @stalls) * tariff.horizon - (other.kept - @kept) * tariff.refill
+  gain > 0
+    or (gain == 0 and (@kept > other.kept or (@kept == other.kept and @squares < other.squares)))
+}
+
 // Returns the size of each run, from the lowest. Of sizes that gain the same, they keep the most
 // ways in place, and of those, they're the most even.
 pub fn best_sizes(runs: [Run], cache_ways: WayCount, tariff: Tariff) -> List<WayCount> {
   proved require not runs.is_empty() and runs.sum(run => run.floor) <= cache_ways
   claim result.size == runs.size and result.sum() == cache_ways
   claim every at, run in runs { result[at] >= run.floor }
+  claim every rival: List<WayCount> {
+    if fits(runs, rival, cache_ways) {
+      not tally(runs, rival, 0).beats(tally(runs, result, 0), tariff)
+    }
+  }
+
   claim never panics
 
   var sizes: List<WayCount> = runs.map(run => run.floor)
   var spare = cache_ways - sizes.sum()
   scores = best_scores(runs, spare, tariff)
+  spec most_spare = spare
+  spec best = scores[runs.size - 1][spare]
   for at in reverse 1..runs.size {
+    invariant 0 <= spare <= most_spare and sizes.size == runs.size
+    invariant sizes.sum() + spare == cache_ways
+    invariant every lower in 0..at { sizes[lower] == runs[lower].floor }
+    invariant best
+      == scores[at - 1][spare]
+        + points(tally(runs[at..], sizes[at..], floors(runs[..at]) + spare), tariff)
+
     start = runs[..at].sum(run => run.floor)
     below = best_split(scores[at - 1], runs[at], start, spare, tariff).below
+    spec upper = sizes[at + 1..]
     sizes[at] += spare - below
+    prove sizes[at + 1..] == upper
+    proof adds_a_run(runs, sizes, at, start + below, tariff)
     spare = below
   }
 
+  spec upper = sizes[1..]
   sizes[0] += spare
+  prove sizes[1..] == upper
+  proof adds_a_run(runs, sizes, 0, 0, tariff)
+  proof is_unbeaten(scores, runs, sizes, cache_ways, tariff)
   sizes
 }
 
@@ -98,12 +155,18 @@ fn best_scores(runs: [Run], most_spare: Size, tariff: Tariff) -> List<Scores> {
     every score in scores { is_small(score, runs[..at + 1].sum(run => run.floor)) }
   }
 
+  claim is_table(result, runs, most_spare, tariff)
   claim never panics
 
   var found = List<Scores>(), start = 0
-  for run in runs {
+  for at, run in runs {
+    invariant found.size == at and start == floors(runs[..at])
+    invariant is_table(found, runs, most_spare, tariff)
+
     var scores: Scores = [0; max_ways + 1]
     for spare in 0..=most_spare {
+      invariant every done in 0..spare { is_best(scores[done], found, runs, at, done, tariff) }
+
       scores[spare] = if found.last() is some(lower) {
         best_split(lower, run, start, spare, tariff).score
       } else {
@@ -125,10 +188,21 @@ fn best_split(lower: Scores, run: Run, start: Size, spare: Size, tariff: Tariff)
   proved require start + run.floor + spare <= 32
   proved require every score in lower { is_small(score, start) }
   claim result.below <= spare and is_small(result.score, start + run.floor)
+  claim result.score == split_points(lower, run, start, spare, result.below, tariff)
+  claim every below in 0..=spare {
+    split_points(lower, run, start, spare, below, tariff) <= result.score
+  }
+
   claim never panics
 
   var best = Split { below: 0, score: lower[0] + run.score(start, run.floor + spare, tariff) }
   for below in 1..=spare {
+    invariant best.below <= spare
+    invariant best.score == split_points(lower, run, start, spare, best.below, tariff)
+    invariant every tried in 0..below {
+      split_points(lower, run, start, spare, tried, tariff) <= best.score
+    }
+
     score = lower[below] + run.score(start + below, run.floor + spare - below, tariff)
     if score >= best.score { best = Split { below, score } }
   }
@@ -144,7 +218,7 @@ const cycle_bits = 16
 
 fn Run.score(self, first: Int, ways: WayCount, tariff: Tariff) -> i128 {
   proved require 0 <= first <= max_ways - ways
-  claim is_small(result, 1)
+  claim result == run_points(self, first, ways, tariff) and is_small(result, 1)
   claim never panics
 
   @score_keeping((run_of_ways(first, ways) & @held).count_ones(), ways, tariff)
