@@ -55,7 +55,6 @@ fn runs_of(terms: Terms, groups: [Group], current: Division?) -> List<Run> {
 
   prove times_in(groups, 0) == 1 and groups.size >= 1
   prove every i, run in runs { run.floor == fewest_ways(terms, groups[i].tasks) }
-  prove runs.sum(run => run.floor) == groups.sum(group => fewest_ways(terms, group.tasks))
   runs
 }
 

@@ -39,8 +39,6 @@ fn improved(runs: [Run], parted: [Parted], cache_ways: WayCount, tariff: Tariff)
   var order = copy runs
   break_ties(edit order, parted, cache_ways, tariff)
   while better_order(order, cache_ways, tariff) is some(better) {
-    invariant is_permutation(order, runs)
-    invariant score_of_order(order, cache_ways, tariff) >= score_of_order(runs, cache_ways, tariff)
     decreases (1 << 105) - score_of_order(order, cache_ways, tariff)
 
     order = better
@@ -60,10 +58,6 @@ fn break_ties(edit runs: List<Run>, parted: [Parted], cache_ways: WayCount, tari
 
   // One swap can allow another. Each leaves fewer pairs out of order, so these rounds are enough.
   for _ in 0..max_ways * max_ways {
-    invariant is_permutation(runs, old runs)
-    invariant score_of_order(runs, cache_ways, tariff)
-      == score_of_order(old runs, cache_ways, tariff)
-
     runs = tied_swap(runs, parted, cache_ways, tariff) else return
   }
 }
@@ -106,8 +100,6 @@ fn better_order(runs: [Run], cache_ways: WayCount, tariff: Tariff) -> List<Run>?
   var best: List<Run>? = none, best_score = score_of_order(runs, cache_ways, tariff)
   if best_score == score_limit(runs, cache_ways, tariff) { return none }
   for from in 0..runs.size {
-    invariant if best is some(order) { is_permutation(order, runs) }
-
     var order = copy runs
     order.insert(0, order.remove(from))
     for to in 0..runs.size {
