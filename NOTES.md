@@ -1,30 +1,17 @@
 # Notes
 
 ## Open questions
-- **May a task with a promise share a class?** The spec says that promises are always honored, and
-  also that tasks are grouped when classes run out. Inside a shared class a streaming task can
-  still push out everything else, so a promise there would be worth nothing. A promised task
-  therefore always has a class to itself, and promises that can't be kept that way are refused
-  before the run.
-- **Over how long is a saving counted?** A refill is paid once, and a saving comes in every epoch.
-  The spec doesn't say how to compare them, so the scenario states a horizon, in epochs.
-- **What should be assumed of a task that touches no sampled set?** It's taken to have no misses, so
-  nothing protects it. A `loop 2K` that shares a class with a very fast stream loses 75% of its
-  speed with six seeds of eight, and nothing with `sampled 1024`. A minimum also protects it. The
-  sampled sets could change from epoch to epoch, at the price of forgetting their lines.
-- **Should a change that undoes a recent one be held back?** It isn't, if it's predicted to pay.
-  About 1 in 100 random steady workloads never settle, and the worst moves a way in every epoch.
-  Holding it back would also slow the answer to a real change of workload.
+There are none.
 
 ## What must always hold
 1. Every class holds one unbroken run of ways, and never an empty one.
 2. Every way of the cache belongs to exactly one class, and no mask names a way that isn't there.
 3. Every task is in exactly one class, every class has a task, and no more classes are used than the
    hardware has.
-4. A task that was promised some ways always has at least that many, and nobody else can put data
-   in them. A promise that can't be kept is refused at the start.
-5. The division changes only when the predicted saving is more than the stated cost of refilling
-   the ways that move.
+4. A task that was promised some ways always has at least that many, in a class of its own, so nobody
+   else can put data in them. A promise that can't be kept is refused at the start.
+5. The division changes only when the predicted saving, over the stated `horizon`, is more than the
+   stated cost of refilling the ways that move.
 6. The estimates are honest: for the sets that are sampled, they're the misses that the task would
    really have had alone in that many ways.
 7. The same scenario always prints the same report.
@@ -51,10 +38,10 @@
 - Tasks without a promise may share a class even when classes are left over. The manager weighs a
   grouping for every possible number of classes. Of those that gain the same, the one with more
   classes wins. The first division has as many classes as it can.
-- While there's a class and a way to spare, it also weighs giving any one task that shares a class
-  of its own, with the others grouped as they are. If more than 32 tasks share, it takes the 32
-  whose parting could gain the most. With none to spare, a task leaves its class only by one of
-  those groupings.
+- While there's a class and a way to spare, it also weighs parting any one task into a class of its
+  own, with the others grouped as they are. If more than 32 tasks share, it takes the 32 whose
+  parting could gain the most. With nothing to spare, a task leaves its class only by one of the
+  groupings above, which may move more ways.
 - Where a class parts and the order makes no difference, the task listed first gets the lower ways.
 - The latest epoch counts for half of a prediction, the one before it for a quarter, and so on.
   `--explain` prints each epoch's own estimates, with `-` for a task that touched no sampled set.

@@ -77,12 +77,23 @@ The manager is in src/kernel/, and the simulated hardware in src/machine/. After
 4. **layout, order:** classes are put elsewhere in the order, for as long as that gains more.
 5. **manager:** the new division is used only if its saving exceeds the cost of the refill.
 
-The choice of partners and of the order are heuristics. In a crowded class, a way can pass back and
-forth, since a task's speed changes the next prediction. A buffer that's too small to touch a
-sampled set isn't protected. NOTES.md has examples.
+These are its limits:
+
+- The choice of partners and of the order are heuristics, so a better division may be missed.
+- A promised task never shares a class, since a neighbor there could push out all of its data. So it
+  keeps its minimum even while it's idle, and promises that need more classes than there are get
+  refused.
+- A refill is paid once, and a saving is counted over `horizon` epochs. A change that would take
+  longer to pay isn't made, and one may be made for a workload that doesn't last that long.
+- A task that touches no sampled set is taken to have no misses, so it may be put in with any other,
+  even when classes are left over. A `loop 2K` beside a very fast stream can lose 75% of its speed.
+  A `minimum` protects it, and sampling more sets makes it likelier to be seen.
+- A change that undoes a recent one isn't held back, and a task's speed changes the next prediction.
+  About 1 in 100 random steady workloads never settle, and the worst change in most epochs.
 
 Two tasks run at about 150 million accesses a second. With 1,024 tasks in 32 classes, an epoch takes
-about 3 seconds. Sampling 1,024 sets as well makes that 3 minutes and 1 GB.
+about 3 seconds. Sampling 1,024 sets as well makes that 3 minutes and 1 GB. With 16 or more
+classes in 32 ways, a decision that ends in a change takes from 50 ms to half a second.
 
 ## What's proved
 
