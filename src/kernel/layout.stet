@@ -55,6 +55,9 @@ fn runs_of(terms: Terms, groups: [Group], current: Division?) -> List<Run> {
 
   prove times_in(groups, 0) == 1 and groups.size >= 1
   prove every i, run in runs { run.floor == fewest_ways(terms, groups[i].tasks) }
+
+  // So the floors fit in the cache, as the groups' minimums do.
+  prove runs.sum(run => run.floor) == groups.sum(group => fewest_ways(terms, group.tasks))
   runs
 }
 
