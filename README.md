@@ -93,7 +93,7 @@ These are its limits:
 
 Two tasks run at about 150 million accesses a second. With 1,024 tasks in 32 classes, an epoch takes
 about 3 seconds. Sampling 1,024 sets as well makes that 3 minutes and 1 GB. With 16 or more
-classes in 32 ways, a decision that ends in a change takes from 50 ms to half a second.
+classes in 32 ways, a decision that ends in a change can take from 50 ms to about half a second.
 
 ## What's proved
 

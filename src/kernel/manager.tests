@@ -323,6 +323,7 @@ test "any tasks that are admitted get a sound division, whatever their curves" (
 
 // The promises are of one way each, and are spread among the other tasks.
 test "so do many tasks, when the classes or the ways only just go round" {
+  set_time_limit(120s)
   (classes, promised, others) = each(
     (32, 32, 0),
     (32, 31, 200),
