@@ -49,9 +49,10 @@ fn runs_of(terms: Terms, groups: [Group], current: Division?) -> List<Run> {
   claim never panics
 
   held = if current is some(now) { held_masks(groups, now) } else { groups.map(_ => Mask(0)) }
-  runs = List.filled_by(groups.size, i => {
-    Run { group: i, floor: floor_of(terms, groups[i]), held: held[i], stalls: groups[i].stalls }
-  })
+  var runs = List<Run>()
+  for i, group in groups {
+    runs.push(Run { group: i, floor: floor_of(terms, group), held: held[i], stalls: group.stalls })
+  }
 
   prove times_in(groups, 0) == 1 and groups.size >= 1
   prove every i, run in runs { run.floor == fewest_ways(terms, groups[i].tasks) }
@@ -105,6 +106,11 @@ fn place(terms: Terms, groups: [Group], runs: [Run], tariff: Tariff) -> Division
 }
 
 fn held_masks(groups: [Group], current: Division) -> List<Mask> {
+  proved require is_grouping(current.terms, groups)
+  claim result.size == groups.size
+  claim never panics
+
+  prove every group in groups { group.tasks[0] < current.class_of.size }
   members = current.members()
   groups.map(group => {
     class = current.class_of[group.tasks[0]]
