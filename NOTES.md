@@ -9,9 +9,11 @@ There are none.
 3. Every task is in exactly one class, every class has a task, and no more classes are used than the
    hardware has.
 4. A task that was promised some ways always has at least that many, in a class of its own, so nobody
-   else can put data in them. A promise that can't be kept is refused at the start.
+   else can put data in them. A promise that can't be kept is refused at the start. No target takes
+   one away.
 5. The division changes only when the predicted saving, over the stated `horizon`, is more than the
-   stated cost of refilling the ways that move.
+   stated cost of refilling the ways that move. A saving, here and in every rule below, is the fall
+   in stalls plus the fall in fines for missed targets.
 6. The estimates are honest: for the sets that are sampled, they're the misses that the task would
    really have had alone in that many ways.
 7. The same scenario always prints the same report.
@@ -20,6 +22,7 @@ There are none.
    it had. So it never keeps a division while resizing its classes would pay.
 9. Nor does it keep one while putting all the unpromised tasks in one class would pay. That class is
    tried at every place among the promised ones, in their present order.
+10. Without targets, `fine` changes nothing in the report. With `fine 0`, targets change no division.
 
 ## Other rules
 - Before anything is measured, the minimums are given, and the other ways are spread to make the
@@ -45,6 +48,13 @@ There are none.
 - Where a class parts and the order makes no difference, the task listed first gets the lower ways.
 - The latest epoch counts for half of a prediction, the one before it for a quarter, and so on.
   `--explain` prints each epoch's own estimates, with `-` for a task that touched no sampled set.
+- A target's predicted work comes from the task's real accesses, even those in an epoch when it
+  touched no sampled set. They're averaged as its misses are, in 256ths. Its work, its own stalls
+  and its stalls alone are each rounded down to whole cycles before its overrun is worked out.
+- In an epoch when a task touched no sampled set, its time alone has no misses. So any real miss
+  counts against its target.
+- Whether an epoch is met goes by whole cycles and not by the printed percentage, so a target of 90
+  can be missed at `90.0%`. A task's first reads and its refills count toward its time.
 - No division is chosen after the last epoch.
 - A task's speed is the number of accesses that it made in the whole run. One that made none on the
   undivided machine has `-`.
