@@ -1,6 +1,7 @@
 // Reads a scenario: the machine, the manager's settings and the tasks. README.md gives the format.
 import settings { SizeBase }
 import ./geometry { Geometry, SetCount, line_bytes, max_sets }
+import ./kernel/target { Fine, Target, Work }
 import ./kernel/tariff { Epochs, Tariff }
 import ./kernel/terms { Promise, Refusal, Terms, max_tasks }
 import ./kernel/ways { max_ways }
@@ -21,7 +22,10 @@ pub data Scenario {
   seed: Int,
   names: List<Text>,
   workloads: List<Workload>,
-} where terms.ways == geometry.ways and names.size == workloads.size == terms.promises.size
+  targets: List<Target?>,
+}
+  where terms.ways == geometry.ways
+    and names.size == workloads.size == targets.size == terms.promises.size
 
 // A mistake in the scenario. It has no line if it's in how the lines fit together.
 pub data Invalid { line: Int?, message: Text }
@@ -35,8 +39,10 @@ table Setting | of_task: Bool | low: Int | high: Int {
   cycles      | false         | 1        | 1_000_000_000
   refill      | false         | 0        | 1_000_000_000_000_000
   horizon     | false         | 1        | max_epochs
+  fine        | false         | 0        | 1000
   seed        | false         | 0        | Int.max_value()
   minimum     | true          | 0        | max_ways
+  target      | true          | 1        | 100
   work        | true          | 1        | 1_000_000
   penalty     | true          | 0        | 10_000
 }
@@ -170,6 +176,7 @@ fn Draft.finish(self) -> Scenario {
     seed: @values.get(:seed) else 1,
     names: @tasks.map(task => task.name),
     workloads: @tasks.map(task => task.workload()),
+    targets: @tasks.map(task => task.target(@values.get(:fine) else 100)),
   }
 }
 
@@ -178,11 +185,13 @@ fn TaskDraft.workload(self) -> Workload {
     fail Invalid { line: none, message: "the task {@name} has no phases" }
   }
 
-  Workload {
-    work: @values.get(:work) else 40,
-    penalty: @values.get(:penalty) else usual_penalty,
-    phases: @phases,
-  }
+  Workload { work: @work(), penalty: @values.get(:penalty) else usual_penalty, phases: @phases }
+}
+
+fn TaskDraft.work(self) -> Work { @values.get(:work) else 40 }
+
+fn TaskDraft.target(self, fine: Fine) -> Target? {
+  Target { percent: try @values.get(:target), work: @work(), fine }
 }
 
 fn explain(refusal: Refusal) -> Text {

@@ -12,10 +12,12 @@ const full_scenario = """
   cycles 5000
   refill 77
   horizon 6
+  fine 7
   seed 5
 
   task render
     minimum 2
+    target 85
     work 30
     penalty 150
     loop 1.5K for 4
@@ -52,6 +54,7 @@ test "every setting and phase is read" {
         phases: [Phase { pattern: :stream, epochs: 1 }, Phase { pattern: none, epochs: 3 }],
       },
     ],
+    targets: [Target { percent: 85, work: 30, fine: 7 }, none],
   }
 }
 
@@ -59,6 +62,22 @@ test "the defaults are those in README.md" {
   machine = "ways 16\nsets 2048\nclasses 4\nsampled 32\nepochs 40\ncycles 10000000\n"
   rest = "refill 409600\nhorizon 4\nseed 1\ntask a\nminimum 0\nwork 40\npenalty 200\nidle"
   expect Scenario.parse("task a\nidle") == Scenario.parse(machine + rest)
+}
+
+test "a target is fined 100 cycles for each, unless a fine is given anywhere in the scenario" {
+  expect Scenario.parse("task a\ntarget 9\nidle").targets
+    == [Target { percent: 9, work: 40, fine: 100 }]
+  expect Scenario.parse("task a\ntarget 9\nwork 5\nidle\nfine 0").targets
+    == [Target { percent: 9, work: 5, fine: 0 }]
+}
+
+test "a mistake in a target or a fine is refused" {
+  expect refusal_of("task a\ntarget {each("0", "101", "90%", "9.5", "", "9 9")}")
+    == "2: target takes a whole number from 1 to 100"
+  expect refusal_of("fine {each("-1", "1001")}") == "1: fine takes a whole number from 0 to 1000"
+  expect refusal_of("target 90") == "1: target has to follow a task line"
+  expect refusal_of("task a\ntarget 9\ntarget 9") == "3: target is given twice"
+  expect refusal_of("fine 1\ntask a\nfine 1") == "3: fine is given twice"
 }
 
 test "the sampled sets and the refill follow the number of sets, unless they're given" {

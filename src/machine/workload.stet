@@ -3,6 +3,7 @@
 import random
 import /src/geometry { Line, max_sets }
 import /src/kernel/demand { Penalty }
+import /src/kernel/target { Work }
 import /src/kernel/tariff { Epochs }
 import /src/kernel/terms { TaskId }
 
@@ -19,9 +20,6 @@ pub type Pattern =
 // A task that has no pattern is idle.
 pub data Phase { pattern: Pattern?, epochs: Epochs }
 pub type Phases = List<Phase> where not it.is_empty()
-
-// The cycles from one access to the next, if the first one hits.
-pub type Work = Int where 1 <= it <= 1_000_000
 
 pub data Workload { work: Work, penalty: Penalty, phases: Phases }
 
