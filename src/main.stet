@@ -10,7 +10,7 @@ import ./simulation { Simulation }
 // chooses, and each task's change in speed.
 data Options {
   scenario: cli.File?,  // the scenario to run, or else standard input
-  explain: Bool,        // also print each epoch's estimates, and why the division was kept
+  explain: Bool,        // also print the estimates, missed targets, and why a division was kept
 }
 
 Options is cli.Cli { scenario as "SCENARIO" }
@@ -25,6 +25,7 @@ fn run(scenario: Scenario, explains: Bool) uses Stdout {
     samples = simulation.run_epoch()
     if explains {
       io.write_stdout(report.estimates(epoch, samples, names, scenario.geometry.ways))
+      io.write_stdout(report.missed_targets(epoch, simulation.outcomes, names))
     }
 
     // A division that was chosen after the last epoch would never be used.
@@ -38,6 +39,7 @@ fn run(scenario: Scenario, explains: Bool) uses Stdout {
   }
 
   io.write_stdout(report.speeds(simulation.outcomes, names))
+  io.write_stdout(report.targets(simulation.outcomes, names))
 }
 
 fn complain(exit_code: u8, message: Str) -> u8 {

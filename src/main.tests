@@ -93,9 +93,9 @@ test "a reader that goes away ends the tool with 141" with scenarios {
   })
 }
 
-fn expect_report(scenario: Str, stdout: Str) {
+fn expect_report(scenario: Str, stdout: Str, options: Str = "") {
   with_tool(() => {
-    expect run_command("", input: scenario) == CommandResult { stdout }
+    expect run_command(options, input: scenario) == CommandResult { stdout }
   })
 }
 
@@ -362,4 +362,176 @@ test "an idle task that wakes as a stream is parted from its neighbor" with scen
     convert         100.0%          100.0%   0.0%
 
     """)
+}
+
+test "a target that's met anyway changes no division" with scenarios {
+  scenario = """
+    ways 6
+    sets 1
+    cycles 100000
+    epochs 10
+    task render
+      target 60
+      work 400
+      loop 320
+    task batch
+      work 20
+      loop 192
+    """
+
+  expect_report(scenario, """
+    At the start:
+      class  mask          ways  tasks
+          0  0x07  ...###     3  render
+          1  0x38  ###...     3  batch
+
+    task    misses shared  misses divided   speed
+    render         100.0%          100.0%    0.0%
+    batch            1.1%            0.0%  +11.1%
+
+    task    target  reached  epochs met
+    render     60%    66.8%    10 of 10
+
+    """)
+}
+
+test "with no fine, a target is reported but not defended" with scenarios {
+  scenario = """
+    ways 6
+    sets 1
+    cycles 100000
+    epochs 10
+    fine 0
+    task preview
+      target 90
+      work 400
+      loop 192
+    task render
+      work 20
+      loop 320
+    """
+
+  expect_report(scenario, """
+    At the start:
+      class  mask          ways  tasks
+          0  0x07  ...###     3  preview
+          1  0x38  ###...     3  render
+
+    After epoch 1, changed: moving 2 ways saves 81,600 cycles and costs 400.
+      class  mask          ways  tasks
+          0  0x01  .....#     1  preview
+          1  0x3e  #####.     5  render
+
+    task     misses shared  misses divided   speed
+    preview          85.7%           85.9%   -0.1%
+    render           10.0%            1.0%  +81.7%
+
+    task     target  reached  epochs met
+    preview     90%    70.0%     1 of 10
+
+    """)
+}
+
+test "a target takes no promised way, and --explain says when it's missed" with scenarios {
+  scenario = """
+    ways 6
+    sets 1
+    cycles 100000
+    epochs 2
+    task render
+      target 90
+      loop 320
+    task audio
+      minimum 3
+      target 100
+      loop 192
+    """
+
+  expect_report(
+    scenario,
+    """
+      At the start:
+        class  mask          ways  tasks
+            0  0x07  ...###     3  audio
+            1  0x38  ###...     3  render
+
+      Estimated misses in epoch 1:
+        ways       1     2    3    4  5  6
+        render   417   417  417  417  5  5
+        audio   2485  2485    3    3  3  3
+
+      Missed targets in epoch 1: render 17.7%
+
+      After epoch 1, kept: no division that was tried pays for its refill.
+
+      Estimated misses in epoch 2:
+        ways       1     2    3    4  5  6
+        render   417   417  417  417  0  0
+        audio   2500  2500    0    0  0  0
+
+      Missed targets in epoch 2: render 16.7%
+
+      task    misses shared  misses divided   speed
+      render          20.0%          100.0%  -66.6%
+      audio            8.6%            0.1%  +42.4%
+
+      task    target  reached  epochs met
+      render     90%    17.2%      0 of 2
+      audio     100%   100.0%      2 of 2
+
+      """,
+    options: "--explain",
+  )
+}
+
+test "each task in a shared class is judged by its own misses" with scenarios {
+  scenario = """
+    ways 4
+    sets 1
+    cycles 100000
+    epochs 3
+    classes 1
+    task render
+      target 95
+      loop 64
+    task convert
+      target 100
+      work 20
+      penalty 20
+      stream
+    """
+
+  expect_report(scenario, """
+    At the start:
+      class  mask        ways  tasks
+          0  0xf   ####     4  render convert
+
+    task     misses shared  misses divided  speed
+    render            2.2%            2.2%   0.0%
+    convert         100.0%          100.0%   0.0%
+
+    task     target  reached  epochs met
+    render      95%    90.1%      0 of 3
+    convert    100%   100.0%      3 of 3
+
+    """)
+}
+
+test "--explain lists an epoch's missed targets together, as the tasks are listed" with scenarios {
+  with_tool(() => {
+    machine = "ways 3\nsets 1\ncycles 24000\nepochs 2\nrefill 1000000000\n"
+    tasks = "task z\ntarget 90\nloop 128\ntask m\ntarget 1\nloop 128\n"
+      + "task a\ntarget 90\nwork 200\nloop 128 for 1\nidle"
+    lines = run_command("--explain", input: machine + tasks).stdout.lines().map(line => Text(line))
+    expect lines.filter(line => line.starts_with("Missed"))
+      == ["Missed targets in epoch 1: z 18.3%, a 51.7%", "Missed targets in epoch 2: z 16.7%"]
+  })
+}
+
+test "a target above 100 exits with 1" with scenarios {
+  with_tool(() => {
+    stderr = "cachediv: line 2: target takes a whole number from 1 to 100\n"
+    expect run_command("", input: "task render\n  target 101\n  loop 1M\n")
+      == CommandResult { exit_code: 1, stderr }
+  })
 }

@@ -1,5 +1,6 @@
 // The text that the command prints. Each function returns whole lines.
 import unicode { Align, format_table }
+import ./attainment { Times }
 import ./kernel/division { Division }
 import ./kernel/manager { Proposal }
 import ./kernel/monitor { Sample }
@@ -102,4 +103,35 @@ fn speed_change(outcome: Outcome) -> Text {
   "{sign}{size}%"
 }
 
-fn percent(part: Int, whole: Int) -> Text { (100.0 * F64(part) / F64(whole)).to_fixed(1) }
+// This is empty if no task has a target.
+pub fn targets(outcomes: [Outcome], names: [Text]) -> Text {
+  var rows: List<List<Text>> = [["task", "target", "reached", "epochs met"]]
+  for task, outcome in outcomes {
+    attainment = outcome.attainment else continue
+    rows.push([
+      names[task],
+      "{attainment.target.percent}%",
+      reached(attainment.total),
+      "{attainment.epochs_met} of {attainment.epochs_counted}",
+    ])
+  }
+
+  if rows.size == 1 { "" } else { "\n{format_table(rows, [:left, :right, :right, :right])}" }
+}
+
+// This is empty if no target was missed in the epoch that has just ended.
+pub fn missed_targets(epoch: Int, outcomes: [Outcome], names: [Text]) -> Text {
+  var missed = List<Text>()
+  for task, outcome in outcomes {
+    attainment = outcome.attainment else continue
+    if attainment.latest_miss is some(times) { missed.push("{names[task]} {reached(times)}") }
+  }
+
+  if missed.is_empty() { "" } else { "Missed targets in epoch {epoch}: {missed.join(", ")}\n\n" }
+}
+
+fn reached(times: Times) -> Text {
+  if times.real == 0 { "-" } else { "{percent(times.alone, times.real)}%" }
+}
+
+fn percent(part: i128, whole: i128) -> Text { (100.0 * F64(part) / F64(whole)).to_fixed(1) }

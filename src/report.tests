@@ -46,3 +46,13 @@ test "an estimate of no misses is printed as 0, and not as unknown" {
   text = estimates(1, [exact_sample([cliff(7, fits_in: 2)])], ["a"], 3)
   expect text == "Estimated misses in epoch 1:\n  ways  1  2  3\n  a     7  0  0\n\n"
 }
+
+test "sampling may put what was reached above 100%" {
+  expect reached(Times { real: 2000, alone: 2102 }) == "105.1%" and reached(Times {}) == "-"
+}
+
+// A tie, such as 105.05%, goes the way of the nearest float in all of them.
+test "what was reached is rounded like a miss rate" (part: u16, whole: u16) {
+  (alone, real) = each((Int(part), Int(whole)), (2101, 2000))
+  expect reached(Times { real, alone }) == miss_rate(Counters { accesses: real, misses: alone })
+}

@@ -1,6 +1,7 @@
 // Runs a scenario on two machines at once: one whose cache is left shared, and one whose cache the
 // manager divides. Each task reads the same sequence of lines on both, at whatever pace it can.
 import parallel
+import ./attainment { Attainment }
 import ./geometry { no_line }
 import ./kernel/division { Division, ways_are_private }
 import ./kernel/manager { Decision, Manager }
@@ -11,8 +12,12 @@ import ./machine/machine { Counters, Machine, changes_hands }
 import ./machine/workload { owner_of }
 import ./scenario { Scenario }
 
-// What a task has done so far on each machine.
-pub data Outcome { shared: Counters = Counters {}, divided: Counters = Counters {} }
+// What a task has done so far on each machine. A target is judged on the divided one.
+pub data Outcome {
+  shared: Counters = Counters {},
+  divided: Counters = Counters {},
+  attainment: Attainment? = none,
+}
 
 pub type Simulation {
   shared: Machine,
@@ -67,7 +72,13 @@ pub fn Simulation.new(scenario: Scenario) -> Simulation {
     divided,
     monitors: List.filled(workloads.size, Monitor(scenario.geometry, scenario.sampled_sets)),
     manager,
-    outcomes: List.filled(workloads.size, Outcome {}),
+    outcomes: List.filled_by(workloads.size, task => {
+      Outcome {
+        attainment: scenario.targets[task].map(
+          target => Attainment(target, workloads[task].penalty)
+        ),
+      }
+    }),
   }
 }
 
@@ -90,7 +101,12 @@ pub fn Simulation.run_epoch(edit self) -> List<Sample> {
   for task, edit outcome in @outcomes {
     outcome.shared.add(shared[task])
     outcome.divided.add(divided[task])
-    samples.push(@monitors[task].take_sample(divided[task].accesses))
+    sample = @monitors[task].take_sample(divided[task].accesses)
+    if edit outcome.attainment is some(attainment) {
+      attainment.add_epoch(divided[task], sample.misses()[@manager.division.terms.ways])
+    }
+
+    samples.push(sample)
   }
 
   samples

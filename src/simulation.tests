@@ -106,6 +106,7 @@ fn random_scenario(ways: FewWays, seed: Int) -> Scenario {
   for task in 0..rng.between(2, 4) {
     text.add("task t{task}\nwork {rng.between(20, 60)}\npenalty {rng.below(100)}\n")
     if task == 0 { text.add("minimum {rng.below(ways)}\n") }
+    if rng.below(2) == 0 { text.add("target {rng.between(50, 100)}\n") }
     for _ in 0..2 {
       size = 64 * rng.between(1, 4 * ways)
       phases: List<Text> = ["idle", "stream", "loop {size}", "random {size}", "skewed {size}"]
@@ -169,6 +170,39 @@ test "both machines hit and miss as plain ones do, through every change" (
     expect simulation.outcomes.map(outcome => outcome.shared) == shared.totals
     expect simulation.outcomes.map(outcome => outcome.divided) == divided.totals
     if simulation.redivide(samples) is :changed(proposal) { divided.cache.flush(proposal.moved) }
+  }
+}
+
+// The two tests above vouch for the counts and the estimates.
+test "a target is judged by the divided machine and each epoch's own estimate" (
+  ways: FewWays,
+  seed: u16,
+) {
+  scenario = random_scenario(ways, seed)
+  var simulation = Simulation(scenario)
+  var epochs = List.filled(scenario.names.size, List<(Int, Int)>())
+  for _ in 0..scenario.epochs {
+    before = simulation.outcomes
+    samples = simulation.run_epoch()
+    for task, workload in scenario.workloads {
+      misses = simulation.outcomes[task].divided.misses - before[task].divided.misses
+      work = samples[task].accesses * workload.work
+      alone = work + samples[task].misses()[ways] * workload.penalty
+      if work > 0 { epochs[task].push((work + misses * workload.penalty, alone)) }
+    }
+
+    _ = simulation.redivide(samples)
+  }
+
+  for task, times in epochs {
+    found = simulation.outcomes[task].attainment
+    expect found.map(each => each.target) == scenario.targets[task]
+    attainment = found else continue
+    expect attainment.total.real == times.sum(epoch => epoch.0)
+    expect attainment.total.alone == times.sum(epoch => epoch.1)
+    expect attainment.epochs_counted == times.size
+    expect attainment.epochs_met
+      == times.count(((time, alone)) => time <= alone * 100 / attainment.target.percent)
   }
 }
 
