@@ -13,6 +13,11 @@ pub inline fn curve_of(count_at: fn(Int) -> Int) -> Curve {
   curve
 }
 
+// Cycles that are lost in an epoch, in stalls or fines. With the most tasks, at the greatest
+// penalty and fine, they can reach just over 10^19, which is too many for an Int.
+pub type Loss = u64
+pub type LossCurve = [Loss; max_ways + 1]
+
 // More ways never cause more misses, since a larger set holds all that a smaller one would.
 pub fn never_rises(curve: Curve) -> Bool {
   every ways in 0..max_ways { curve[ways + 1] <= curve[ways] }

@@ -1,6 +1,7 @@
 // What tasks need of the cache, alone and when they share a class.
-import ./curve { Curve, curve_of, never_rises, zero_curve }
+import ./curve { Curve, Loss, LossCurve, curve_of, never_rises, zero_curve }
 import ./monitor { Sample }
+import ./target { Target }
 import ./terms { TaskId }
 import ./ways { max_ways }
 
@@ -11,14 +12,21 @@ pub type Penalty = Int where 0 <= it <= 10_000
 const parts_per_miss = 256
 
 // A task's recent misses in an epoch. Each sampled set stands for its share of the whole cache.
-pub type Demand { pub readonly penalty: Penalty, by_set: List<Curve> = [] }
+// Its accesses are counted in the same fractions.
+pub type Demand {
+  pub readonly penalty: Penalty,
+  pub readonly target: Target?,
+  accesses: Int = 0,
+  by_set: List<Curve> = [],
+}
 
-pub fn Demand.new(penalty: Penalty) -> Demand { Demand { penalty } }
+pub fn Demand.new(penalty: Penalty, target: Target? = none) -> Demand { Demand { penalty, target } }
 
 // The latest epoch counts for half, the one before it for a quarter, and so on.
 pub fn Demand.learn(edit self, latest: Sample) {
   require latest.misses_by_set.all(misses => never_rises(misses))
 
+  @accesses = (@accesses + latest.accesses * parts_per_miss) / 2
   weight = if latest.seen == 0 { 0 } else { latest.accesses * parts_per_miss / latest.seen }
   @by_set.grow_to(latest.misses_by_set.size, zero_curve)
   for set, edit curve in @by_set {
@@ -28,11 +36,36 @@ pub fn Demand.learn(edit self, latest: Sample) {
   }
 }
 
-// Predicts the cycles that tasks would lose to misses, in a shared class of each size. Each set is
-// predicted by itself, since tasks whose data is in different sets don't compete.
+// Returns the task's stalls in a class of its own, in fractions of a cycle.
+fn Demand.stalls_alone(self, ways: Int) -> Int { @by_set.sum(misses => misses[ways]) * @penalty }
+
+// Adds the task's fine at each size, given its own stalls there.
+fn Demand.add_fines(self, stalls: Curve, edit fines: LossCurve) {
+  target = @target else return
+  work = @accesses * target.work / parts_per_miss
+  time_alone = work + @stalls_alone(max_ways) / parts_per_miss
+  for ways, edit fine in fines {
+    fine += Loss(target.overrun(work + stalls[ways], time_alone) * target.fine)
+  }
+}
+
+// The cycles that some tasks would lose to misses, and be fined, in a shared class of each size.
+pub data Forecast { stalls: Curve, fines: LossCurve }
+
 pub fn shared_stalls(tasks: [TaskId], demands: [Demand]) -> Curve {
+  forecast(tasks, demands).stalls
+}
+
+// Each set is predicted by itself, since tasks whose data is in different sets don't compete.
+pub fn forecast(tasks: [TaskId], demands: [Demand]) -> Forecast {
   // Until the end, each item but the first holds only the change from the one before.
-  var stalls = zero_curve, fillers = List<Filler>()
+  var stalls = zero_curve, own_stalls = Map<TaskId, Curve>()
+  for task in tasks {
+    if demands[task].target is none { continue }
+    own_stalls.get_or_insert(task, zero_curve)[0] = demands[task].stalls_alone(0)
+  }
+
+  var fillers = List<Filler>()
   for set in 0..demands[tasks[0]].by_set.size {
     fillers.clear()
     for task in tasks {
@@ -45,11 +78,22 @@ pub fn shared_stalls(tasks: [TaskId], demands: [Demand]) -> Curve {
       stalls[0] += misses * demand.penalty
     }
 
-    fill_set(edit fillers, demands, set, edit stalls)
+    fill_set(edit fillers, demands, set, (task, parts_needed, saved) => {
+      credit(edit stalls, parts_needed, saved)
+      if edit own_stalls.get(task) is some(own) { credit(edit own, parts_needed, saved) }
+    })
   }
 
-  for ways in 1..=max_ways { stalls[ways] += stalls[ways - 1] }
-  curve_of(ways => stalls[ways] / parts_per_miss)
+  var fines: LossCurve = [0; max_ways + 1]
+  for task, own in own_stalls { demands[task].add_fines(whole_cycles(own), edit fines) }
+  Forecast { stalls: whole_cycles(stalls), fines }
+}
+
+// Adds up the changes from each size to the next, and rounds down.
+fn whole_cycles(changes: Curve) -> Curve {
+  var parts = copy changes
+  for ways in 1..=max_ways { parts[ways] += parts[ways - 1] }
+  curve_of(ways => parts[ways] / parts_per_miss)
 }
 
 // While a set fills, ways are counted in fractions too.
@@ -75,7 +119,8 @@ inline fn Filler.parts_at(self, now: Int) -> Int {
 // Sharers don't get the ways that they'd use best. Each takes room as fast as it misses, so a
 // stream takes the most. This follows an empty set as it fills. When a task completes a way, the
 // accesses that needed that way would hit in a class that's as large as everything read so far.
-fn fill_set(edit fillers: [Filler], demands: [Demand], set: Size, edit changes: Curve) {
+// `on_hits` gets that task, the size in parts of a way, and the stalls that the hits save.
+fn fill_set(edit fillers: [Filler], demands: [Demand], set: Size, on_hits: fn(TaskId, Int, Int)) {
   // Once no more misses can be avoided, the rest of the filling changes nothing.
   var avoidable = fillers.sum(filler => filler.misses - demands[filler.task].by_set[set][max_ways])
   for _ in 0..max_ways {
@@ -92,7 +137,7 @@ fn fill_set(edit fillers: [Filler], demands: [Demand], set: Size, edit changes: 
     avoidable -= avoided
     parts_needed = fillers.sum(each => each.parts_at(now))
     if parts_needed >= (max_ways + 1) * parts_per_way { return }
-    credit(edit changes, parts_needed, avoided * demand.penalty)
+    on_hits(filler.task, parts_needed, avoided * demand.penalty)
   }
 }
 

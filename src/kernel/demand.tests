@@ -1,4 +1,5 @@
-import ./samples { cliff, demand_of, exact_sample, flat, looping, streaming }
+import random
+import ./samples { cliff, demand_of, exact_sample, flat, full_sample, looping, streaming, targeted }
 
 test "a task alone stalls for each of its misses" (counts: [u16; 33], penalty: Penalty) {
   misses = counts.sorted().reversed()
@@ -56,4 +57,71 @@ test "a sample is scaled to all of the task's accesses, even if that's not a who
 test "a share of a way counts at the top of the largest cache too" {
   stalls = shared_stalls([0, 1], [looping(1000, fits_in: 25), streaming(250)])
   expect stalls[30..] == [1000 + 250, 250 + 250, 250]
+}
+
+test "a task alone is fined for each cycle beyond what its target allows" (
+  counts: [u16; 33],
+  target: Target,
+  penalty: Penalty,
+) {
+  misses = counts.sorted().reversed().map(count => Int(count))
+  fines = forecast([0], [targeted(curve_of(ways => misses[ways]), target, penalty)]).fines
+  work = misses[0] * target.work
+  allowed = (work + misses[32] * penalty) * 100 / target.percent
+  for ways in 0..=32 {
+    expect Int(fines[ways]) == max(work + misses[ways] * penalty - allowed, 0) * target.fine
+  }
+}
+
+const full_speed = Target { percent: 100, work: 1, fine: 1 }
+
+test "in a shared class, a task is fined for its own stalls, even those that a neighbor causes" {
+  loops = targeted(cliff(1000, fits_in: 4), Target { ..full_speed, fine: 7 })
+  fines = forecast([0, 1], [streaming(2000), loops]).fines
+  expect fines[4] == 7000 and fines[11] == 7000 and fines[12] == 0
+  expect forecast([0, 1], [targeted(flat(2000), full_speed), looping(1000, fits_in: 4)]).fines
+    == [0; 33]
+}
+
+test "one task's time to spare doesn't make up for another's overrun" {
+  easy = targeted(cliff(1000, fits_in: 4), Target { ..full_speed, percent: 1 })
+  expect forecast([0, 1], [easy, targeted(cliff(1000, fits_in: 4), full_speed)]).fines[1] == 1000
+}
+
+// The 3 accesses count for 1.5, so the work of 10.5 cycles is 10, and the stalls of 16.5 are 16.
+// Its one miss alone would stall for 5.5, which is 5. So it's allowed 15 / 0.8, which is 18.
+test "predicted work and stalls are each rounded down" {
+  var demand = Demand(11, Target { percent: 80, work: 7, fine: 1 })
+  demand.learn(full_sample(curve_of(ways => if ways < 2 { 3 } else { 1 })))
+  expect forecast([0], [demand]).fines[1] == 10 + 16 - 18
+}
+
+// After the second epoch it has 500 misses, at 10 cycles, and 500 + 1,500 cycles of work.
+test "work is averaged like misses, even in an epoch that touched no sampled set" {
+  var demand = targeted(cliff(1000, fits_in: 4), Target { ..full_speed, percent: 50 }, penalty: 10)
+  demand.learn(Sample { misses_by_set: [zero_curve], seen: 0, accesses: 3000 })
+  expect forecast([0], [demand]).fines[1] == 2000 + 5000 - 4000
+}
+
+// Each task's overrun at full speed is all of its stalls but those that it would have alone.
+test "the tasks' own stalls add up to their class's, which no target changes" (seed: u16) {
+  var rng = random.new(seed), with_targets = List<Demand>(), without = List<Demand>()
+  tasks: List<TaskId> = List.filled_by(rng.between(1, 5), task => task)
+  for _ in tasks {
+    misses_by_set = List.filled_by(3, _ => {
+      (stream, loops) = (rng.below(2) * rng.below(900), cliff(rng.below(900), rng.below(9)))
+      curve_of(ways => stream + loops[ways])
+    })
+
+    penalty = rng.below(300)
+    with_targets.push(Demand { ..demand_of(misses_by_set, penalty), target: full_speed })
+    without.push(demand_of(misses_by_set, penalty))
+  }
+
+  (fined, plain) = (forecast(tasks, with_targets), forecast(tasks, without))
+  expect fined.stalls == plain.stalls and plain.fines == [0; 33]
+  alone = tasks.sum(task => forecast([task], without).stalls[32])
+  for ways in 0..=32 {
+    expect 0 <= plain.stalls[ways] - alone - Int(fined.fines[ways]) < tasks.size
+  }
 }

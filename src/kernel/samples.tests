@@ -4,6 +4,7 @@ import ./curve { Curve, curve_of }
 import ./demand { Demand, Penalty }
 import ./grouping { Group }
 import ./monitor { Sample }
+import ./target { Target }
 import ./ways { WayCount }
 
 // A sample in which each miss stands for just itself.
@@ -15,6 +16,18 @@ pub fn exact_sample(misses_by_set: [Curve]) -> Sample {
 pub fn demand_of(misses_by_set: [Curve], penalty: Penalty = 1) -> Demand {
   var demand = Demand(penalty)
   demand.learn(Sample { ..exact_sample(misses_by_set), accesses: 2 })
+  demand
+}
+
+// A sample of every access, which all miss if there's no cache.
+pub fn full_sample(misses: Curve) -> Sample {
+  Sample { misses_by_set: [misses], seen: misses[0], accesses: misses[0] }
+}
+
+// A task with a target, whose prediction is just these misses.
+pub fn targeted(misses: Curve, target: Target, penalty: Penalty = 1) -> Demand {
+  var demand = Demand(penalty, target)
+  demand.learn(full_sample(curve_of(ways => 2 * misses[ways])))
   demand
 }
 
