@@ -535,3 +535,135 @@ test "a target above 100 exits with 1" with scenarios {
       == CommandResult { exit_code: 1, stderr }
   })
 }
+
+test "a change may add stalls to avoid fines" with scenarios {
+  scenario = """
+    ways 6
+    sets 1
+    cycles 100000
+    epochs 10
+    task render
+      target 90
+      work 400
+      loop 320
+    task batch
+      work 20
+      loop 192
+    """
+
+  expect_report(scenario, """
+    At the start:
+      class  mask          ways  tasks
+          0  0x07  ...###     3  render
+          1  0x38  ###...     3  batch
+
+    After epoch 1, changed: moving 2 ways saves 3,051,600 cycles (-1,922,000 in stalls, 4,973,600 in fines) and costs 400.
+      class  mask          ways  tasks
+          0  0x1f  .#####     5  render
+          1  0x20  #.....     1  batch
+
+    task    misses shared  misses divided   speed
+    render         100.0%            7.0%  +44.9%
+    batch            1.1%           45.2%  -79.9%
+
+    task    target  reached  epochs met
+    render     90%    96.7%     9 of 10
+
+    """)
+}
+
+test "targets that can't both be met compete by their fines" with scenarios {
+  scenario = """
+    ways 6
+    sets 1
+    cycles 100000
+    epochs 10
+    task render
+      target 90
+      loop 256
+    task preview
+      target 50
+      loop 256
+    task backup
+      target 100
+      minimum 1
+      idle
+    """
+
+  expect_report(scenario, """
+    At the start:
+      class  mask          ways  tasks
+          0  0x03  ....##     2  backup
+          1  0x0c  ..##..     2  render
+          2  0x30  ##....     2  preview
+
+    After epoch 1, changed: moving 2 ways saves 16,296,800 cycles (165,200 in stalls, 16,131,600 in fines) and costs 400.
+      class  mask          ways  tasks
+          0  0x01  .....#     1  backup
+          1  0x1e  .####.     4  render
+          2  0x20  #.....     1  preview
+
+    task     misses shared  misses divided   speed
+    render           13.3%            1.8%  +52.7%
+    preview          13.3%          100.0%  -72.2%
+    backup               -               -       -
+
+    task     target  reached  epochs met
+    render      90%    91.7%     9 of 10
+    preview     50%    16.7%     0 of 10
+    backup     100%        -      0 of 0
+
+    """)
+}
+
+test "a saving that only equals the cost with its fines isn't taken" with scenarios {
+  scenario = """
+    ways 4
+    sets 1
+    cycles 100000
+    epochs 2
+    fine 1
+    refill 296640
+    task render
+      target 50
+      loop 192
+    task convert
+      minimum 1
+      stream
+    """
+
+  expect_report(
+    scenario,
+    """
+      At the start:
+        class  mask        ways  tasks
+            0  0x3   ..##     2  convert
+            1  0xc   ##..     2  render
+
+      Estimated misses in epoch 1:
+        ways       1    2    3    4
+        render   417  417    3    3
+        convert  417  417  417  417
+
+      Missed targets in epoch 1: render 17.3%
+
+      After epoch 1, kept: moving 1 way saves 296,640 cycles (165,600 in stalls, 131,040 in fines) and costs 296,640.
+
+      Estimated misses in epoch 2:
+        ways       1    2    3    4
+        render   417  417    0    0
+        convert  417  417  417  417
+
+      Missed targets in epoch 2: render 16.7%
+
+      task     misses shared  misses divided   speed
+      render            8.6%          100.0%  -76.2%
+      convert         100.0%          100.0%    0.0%
+
+      task    target  reached  epochs met
+      render     50%    17.0%      0 of 2
+
+      """,
+    options: "--explain",
+  )
+}

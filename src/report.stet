@@ -45,9 +45,16 @@ pub fn estimates(epoch: Int, samples: [Sample], names: [Text], cache_ways: WayCo
 
 fn bargain(proposal: Proposal) -> Text {
   ways = proposal.moved.count_ones().with_noun("way", "ways")
-  saving = "{proposal.saving}".with_commas()
-  "moving {ways} saves {saving} cycles and costs {proposal.cost.with_commas()}."
+  var saving = "{with_commas(proposal.saving)} cycles"
+  if proposal.in_fines != 0 {
+    in_stalls = proposal.saving - proposal.in_fines
+    saving.add(" ({with_commas(in_stalls)} in stalls, {with_commas(proposal.in_fines)} in fines)")
+  }
+
+  "moving {ways} saves {saving} and costs {proposal.cost.with_commas()}."
 }
+
+fn with_commas(cycles: i128) -> Text { "{cycles}".with_commas() }
 
 fn classes(division: Division, names: [Text]) -> Text {
   cache_ways = division.terms.ways

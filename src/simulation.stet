@@ -58,12 +58,14 @@ pub proof fn promise_is_kept(simulation: Simulation, task: TaskId) {
 }
 
 pub fn Simulation.new(scenario: Scenario) -> Simulation {
-  // The manager goes by the scenario's own promises and prices.
+  // The manager goes by the scenario's own promises, prices and targets.
   claim result.manager.division.terms == scenario.terms and result.manager.tariff == scenario.tariff
   claim result.manager.penalties() == scenario.workloads.map(workload => workload.penalty)
+  claim result.manager.targets() == scenario.targets
 
   workloads = scenario.workloads
-  manager = Manager(scenario.terms, scenario.tariff, workloads.map(workload => workload.penalty))
+  penalties = workloads.map(workload => workload.penalty)
+  manager = Manager(scenario.terms, scenario.tariff, penalties, scenario.targets)
   shared = Machine(scenario.geometry, workloads, scenario.epoch_cycles, scenario.seed)
   var divided = copy shared
   divided.apply(manager.division)
@@ -117,6 +119,7 @@ pub fn Simulation.redivide(edit self, samples: [Sample]) -> Decision {
   claim @manager.division.terms == old @manager.division.terms
     and @manager.tariff == old @manager.tariff
   claim @manager.penalties() == (old @manager).penalties()
+  claim @manager.targets() == (old @manager).targets()
 
   // The ways that are emptied are exactly the ways that were priced.
   claim every set in 0..@divided.cache.geometry.sets {

@@ -52,8 +52,13 @@ fn Demand.add_fines(self, stalls: Curve, edit fines: LossCurve) {
 // The cycles that some tasks would lose to misses, and be fined, in a shared class of each size.
 pub data Forecast { stalls: Curve, fines: LossCurve }
 
-pub fn shared_stalls(tasks: [TaskId], demands: [Demand]) -> Curve {
-  forecast(tasks, demands).stalls
+// Every choice that the manager makes goes by this sum.
+pub fn Forecast.losses(self) -> LossCurve {
+  claim every ways, loss in result { loss == @stalls[ways] + @fines[ways] }
+
+  var losses = copy @fines
+  for ways, edit loss in losses { loss += Loss(@stalls[ways]) }
+  losses
 }
 
 // Each set is predicted by itself, since tasks whose data is in different sets don't compete.

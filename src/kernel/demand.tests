@@ -1,6 +1,8 @@
 import random
 import ./samples { cliff, demand_of, exact_sample, flat, full_sample, looping, streaming, targeted }
 
+fn shared_stalls(tasks: [TaskId], demands: [Demand]) -> Curve { forecast(tasks, demands).stalls }
+
 test "a task alone stalls for each of its misses" (counts: [u16; 33], penalty: Penalty) {
   misses = counts.sorted().reversed()
   demand = demand_of([curve_of(ways => misses[ways])], penalty)

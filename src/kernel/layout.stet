@@ -29,7 +29,7 @@ pub fn lay_out(terms: Terms, groups: [Group], current: Division?, tariff: Tariff
   place(terms, groups, runs, tariff)
 }
 
-// Returns cycles that no layout of these groups can take fewer than, in stalls over the horizon and
+// Returns cycles that no layout of these groups can take fewer than, in losses over the horizon and
 // in refills. It's far quicker than laying them out.
 pub fn fewest_cycles(groups: [Group], current: Division, tariff: Tariff) -> i128 {
   proved require is_grouping(current.terms, groups)
@@ -51,7 +51,7 @@ fn runs_of(terms: Terms, groups: [Group], current: Division?) -> List<Run> {
   held = if current is some(now) { held_masks(groups, now) } else { groups.map(_ => Mask(0)) }
   var runs = List<Run>()
   for i, group in groups {
-    runs.push(Run { group: i, floor: floor_of(terms, group), held: held[i], stalls: group.stalls })
+    runs.push(Run { group: i, floor: floor_of(terms, group), held: held[i], losses: group.losses })
   }
 
   prove times_in(groups, 0) == 1 and groups.size >= 1

@@ -1,4 +1,5 @@
 import random
+import ./curve { Loss }
 import ./demand { Demand }
 import ./grouping { groupings, present_groups }
 import ./samples { all_sizes, classes_of, looping, streaming }
@@ -61,7 +62,7 @@ fn fewest_moved(current: Division, next: Division, order: [Group]) -> Int {
   var fewest = current.terms.ways
   for sizes in all_sizes(order.size, current.terms.ways) {
     rival = Division.of(current.terms, sizes, class_of) else continue
-    if order.all(group => stalls_in(rival, group) <= stalls_in(next, group)) {
+    if order.all(group => losses_in(rival, group) <= losses_in(next, group)) {
       fewest = min(fewest, current.moved_ways(rival).count_ones())
     }
   }
@@ -69,8 +70,8 @@ fn fewest_moved(current: Division, next: Division, order: [Group]) -> Int {
   fewest
 }
 
-fn stalls_in(division: Division, group: Group) -> Int {
-  group.stalls[division.mask_of(group.tasks[0]).count_ones()]
+fn losses_in(division: Division, group: Group) -> Loss {
+  group.losses[division.mask_of(group.tasks[0]).count_ones()]
 }
 
 // With seed 5137, swapping two classes that tie allows a better order.

@@ -5,14 +5,14 @@
 // so its refill, depends only on how many ways those below it have.
 part proofs/lookahead
 
-import ./curve { Curve }
+import ./curve { LossCurve }
 import ./tariff { Tariff }
 import ./ways { Mask, WayCount, max_ways, run_of_ways }
 
 // A group's run, which has at least `floor` ways. `held` is the mask of the class that has exactly
 // the same tasks now, or 0 if there's none. Those are the only ways that it could keep without a
 // refill.
-pub data Run { group: Size, floor: WayCount, held: Mask, stalls: Curve }
+pub data Run { group: Size, floor: WayCount, held: Mask, losses: LossCurve }
 
 // Says whether these sizes give each run its floor, and fill the cache.
 spec fn fits(runs: [Run], sizes: [WayCount], cache_ways: Int) -> Bool {
@@ -21,16 +21,16 @@ spec fn fits(runs: [Run], sizes: [WayCount], cache_ways: Int) -> Bool {
     and every at, run in runs { sizes[at] >= run.floor }
 }
 
-// What some sizes come to: the stalls in an epoch, the ways that stay in place, and the sum of the
+// What some sizes come to: the losses in an epoch, the ways that stay in place, and the sum of the
 // sizes' squares, which is least when they're even.
-spec data Tally { stalls: Int, kept: Int, squares: Int }
+spec data Tally { losses: Int, kept: Int, squares: Int }
 
 // Adds up runs that lie side by side, starting at way `first`.
 spec fn tally(runs: [Run], sizes: [WayCount], first: Int) -> Tally {
-  if runs.is_empty() or sizes.is_empty() { return Tally { stalls: 0, kept: 0, squares: 0 } }
+  if runs.is_empty() or sizes.is_empty() { return Tally { losses: 0, kept: 0, squares: 0 } }
   upper = tally(runs[1..], sizes[1..], first + sizes[0])
   Tally {
-    stalls: runs[0].stalls[sizes[0]] + upper.stalls,
+    losses: runs[0].losses[sizes[0]] + upper.losses,
     kept: kept_ways(runs[0], first, sizes[0]) + upper.kept,
     squares: sizes[0] * sizes[0] + upper.squares,
   }
@@ -42,7 +42,7 @@ spec fn kept_ways(run: Run, first: Int, ways: WayCount) -> Int {
 
 // It gains more, or else moves fewer ways, or else is more even.
 spec fn Tally.beats(self, other: Tally, tariff: Tariff) -> Bool {
-  gain = (other.stalls - @stalls) * tariff.horizon - (other.kept - @kept) * tariff.refill
+  gain = (other.losses - @losses) * tariff.horizon - (other.kept - @kept) * tariff.refill
   gain > 0
     or (gain == 0 and (@kept > other.kept or (@kept == other.kept and @squares < other.squares)))
 }
@@ -139,7 +139,7 @@ fn Run.scores_in_place(self, most_spare: Size, tariff: Tariff) -> Scores {
   scores
 }
 
-// Returns the cycles that a score stands for: the runs' stalls over the horizon, and their refill.
+// Returns the cycles that a score stands for: the runs' losses over the horizon, and their refill.
 pub fn cycles_of(score: i128, cache_ways: WayCount, tariff: Tariff) -> i128 {
   cache_ways * tariff.refill - ((score + max_ways * max_ways) >> cycle_bits)
 }
@@ -226,8 +226,8 @@ fn Run.score_keeping(self, kept: Int, ways: WayCount, tariff: Tariff) -> i128 {
   claim is_small(result, 1)
   claim never panics
 
-  stalls = i128(@stalls[ways]) * tariff.horizon
-  cycles = i128(kept * tariff.refill) - stalls
+  losses = i128(@losses[ways]) * tariff.horizon
+  cycles = i128(kept * tariff.refill) - losses
   cycles * (1 << cycle_bits) + (kept * points_per_kept_way - ways * ways)
 }
 

@@ -1,8 +1,10 @@
-import ./curve { curve_of }
+import ./curve { Loss }
 import ./tariff { free_refills }
 
-fn run(stalls_at: fn(Int) -> Int, floor: WayCount = 1, held: Mask = 0) -> Run {
-  Run { group: 0, floor, held, stalls: curve_of(stalls_at) }
+fn run(loss_at: fn(Int) -> i128, floor: WayCount = 1, held: Mask = 0) -> Run {
+  var losses: LossCurve = [0; 33]
+  for ways, edit loss in losses { loss = Loss(loss_at(ways)) }
+  Run { group: 0, floor, held, losses }
 }
 
 fn cliff(stalls: Int, fits_in: Int) -> Run {
@@ -46,7 +48,7 @@ test "a way moves only if it pays for its own refill" {
 }
 
 test "one cycle outweighs all the ways that would stay, and the largest prices don't overflow" {
-  runs = [cliff(1, fits_in: 31), run(_ => Int.max_value(), held: 0xffff_fffe)]
+  runs = [cliff(1, fits_in: 31), run(_ => Loss.max_value(), held: 0xffff_fffe)]
   expect best_sizes(runs, 32, free_refills) == [31, 1]
   expect best_sizes(runs, 32, Tariff { refill: 10.pow(15), horizon: 1_000_000 }) == [1, 31]
 }
@@ -54,10 +56,10 @@ test "one cycle outweighs all the ways that would stay, and the largest prices d
 test "whatever the curves, no sizes save more" (stalls: [[u8; 33]; 3]) {
   runs = stalls.map(curve => run(ways => curve[ways]))
   sizes = best_sizes(runs, 9, free_refills)
-  chosen = [0, 1, 2].sum(i => runs[i].stalls[sizes[i]])
+  chosen = [0, 1, 2].sum(i => runs[i].losses[sizes[i]])
   for a in 1..=7 {
     for b in 1..9 - a {
-      expect chosen <= runs[0].stalls[a] + runs[1].stalls[b] + runs[2].stalls[9 - a - b]
+      expect chosen <= runs[0].losses[a] + runs[1].losses[b] + runs[2].losses[9 - a - b]
     }
   }
 }

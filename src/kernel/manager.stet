@@ -1,16 +1,19 @@
 // The resource manager. After each epoch it looks for a better division, and changes to it only if
 // that pays for refilling the ways that move.
-import ./demand { Demand, Penalty, shared_stalls }
+import ./curve { Loss }
+import ./demand { Demand, Penalty, forecast }
 import ./division { Division }
 import ./grouping { Group, groupings, is_grouping, partings, present_groups }
 import ./layout { fewest_cycles, lay_out }
 import ./monitor { Sample }
+import ./target { Target }
 import ./tariff { Tariff, free_refills }
 import ./terms { Terms }
 import ./ways { Mask }
 
-// A division that the manager considered. The saving and the cost are in cycles.
-pub data Proposal { division: Division, moved: Mask, saving: i128, cost: Int }
+// A division that the manager considered. The saving and the cost are in cycles. `in_fines` is
+// the part of the saving that's a fall in fines, and the rest is a fall in stalls.
+pub data Proposal { division: Division, moved: Mask, saving: i128, in_fines: i128, cost: Int }
 
 pub type Decision = changed(Proposal) | kept
 
@@ -21,14 +24,20 @@ pub type Manager {
 }
 
 pub spec fn Manager.penalties(self) -> [Penalty] { @demands.map(demand => demand.penalty) }
+pub spec fn Manager.targets(self) -> [Target?] { @demands.map(demand => demand.target) }
 
 // With nothing measured yet, the promises are given and the other ways are spread evenly.
-pub fn Manager.new(terms: Terms, tariff: Tariff, penalties: [Penalty]) -> Manager {
-  require penalties.size == terms.task_count()
+pub fn Manager.new(
+  terms: Terms,
+  tariff: Tariff,
+  penalties: [Penalty],
+  targets: [Target?],
+) -> Manager {
+  require penalties.size == targets.size == terms.task_count()
   claim result.division.terms == terms and result.tariff == tariff
-  claim result.penalties() == penalties
+  claim result.penalties() == penalties and result.targets() == targets
 
-  demands = penalties.map(penalty => Demand(penalty))
+  demands = List.filled_by(penalties.size, task => Demand(penalties[task], targets[task]))
   Manager { tariff, demands, division: lay_out(terms, groupings(terms, demands)[0], none, tariff) }
 }
 
@@ -38,7 +47,7 @@ pub fn Manager.end_epoch(edit self, samples: [Sample]) -> Decision {
 
   // The division changes only when the predicted saving exceeds the cost of the moved ways.
   claim @division == old @division
-    or (predicted_stalls(old @division, @demands) - predicted_stalls(@division, @demands))
+    or (predict(old @division, @demands).loss() - predict(@division, @demands).loss())
         * @tariff.horizon
       > (old @division).moved_ways(@division).count_ones() * @tariff.refill
 
@@ -57,19 +66,19 @@ pub fn Manager.end_epoch(edit self, samples: [Sample]) -> Decision {
     is_priced(best, before)
       and gain(best) >= gain(before.resizing())
       and every groups in before.regroupings() {
-        gain(best) >= gain(before.propose(groups, before.stalls()))
+        gain(best) >= gain(before.propose(groups, before.present()))
       }
   }
 
   // It never stays as it is while resizing or one of the groupings would pay.
   claim if result is :kept {
     gain(@resizing()) <= 0
-      and every groups in @regroupings() { gain(@propose(groups, @stalls())) <= 0 }
+      and every groups in @regroupings() { gain(@propose(groups, @present())) <= 0 }
   }
 
-  // No change alters the promises or the stated costs.
+  // No change alters the promises, the targets or the stated costs.
   claim @division.terms == old @division.terms and @tariff == old @tariff
-  claim @penalties() == (old self).penalties()
+  claim @penalties() == (old self).penalties() and @targets() == (old self).targets()
 
   for task, latest in samples { @demands[task].learn(latest) }
 
@@ -84,13 +93,13 @@ pub fn Manager.end_epoch(edit self, samples: [Sample]) -> Decision {
 pub fn Manager.unpaid_change(self) -> Proposal? {
   claim if result is some(change) { is_priced(change, self) and change.saving > 0 }
 
-  stalls = @stalls()
+  present = @present()
   var best: Proposal? = none
   for groups in [present_groups(@division, @demands)] + @regroupings() {
-    if @gain_limit(groups, stalls, free_refills) <= 0 { continue }
+    if @gain_limit(groups, present, free_refills) <= 0 { continue }
     to_beat = best.map(rival => rival.saving - rival.cost) else i128.min_value()
-    if @gain_limit(groups, stalls, @tariff) <= to_beat { continue }
-    change = @price(lay_out(@division.terms, groups, @division, free_refills), stalls)
+    if @gain_limit(groups, present, @tariff) <= to_beat { continue }
+    change = @price(lay_out(@division.terms, groups, @division, free_refills), present)
     if change.saving > 0 and change.saving - change.cost > to_beat { best = change }
   }
 
@@ -102,14 +111,14 @@ pub fn Manager.unpaid_change(self) -> Proposal? {
 fn Manager.best_proposal(self) -> Proposal {
   claim is_priced(result, self)
   claim gain(result) >= gain(@resizing())
-  claim every groups in @regroupings() { gain(result) >= gain(@propose(groups, @stalls())) }
+  claim every groups in @regroupings() { gain(result) >= gain(@propose(groups, @present())) }
 
   claim result == @resizing() or gain(result) > gain(@resizing())
 
-  stalls = @stalls()
+  present = @present()
   var best = @resizing()
   for groups in @regroupings() {
-    proposal = @propose(groups, stalls)
+    proposal = @propose(groups, present)
     if proposal.saving - proposal.cost > best.saving - best.cost { best = proposal }
   }
 
@@ -139,56 +148,66 @@ fn Manager.regroupings(self) -> List<List<Group>> {
 fn Manager.resizing(self) -> Proposal {
   claim is_priced(result, self)
 
-  @propose(present_groups(@division, @demands), @stalls())
+  @propose(present_groups(@division, @demands), @present())
 }
 
 // Most groupings couldn't pay in any order. For those it proposes no change, without a search.
-fn Manager.propose(self, groups: [Group], stalls: Int) -> Proposal {
-  proved require is_grouping(@division.terms, groups) and stalls == @stalls()
+fn Manager.propose(self, groups: [Group], present: Prediction) -> Proposal {
+  proved require is_grouping(@division.terms, groups) and present == @present()
   claim is_priced(result, self)
 
-  if @gain_limit(groups, stalls, @tariff) <= 0 {
-    return Proposal { division: @division, moved: 0, saving: 0, cost: 0 }
+  if @gain_limit(groups, present, @tariff) <= 0 {
+    return Proposal { division: @division, moved: 0, saving: 0, in_fines: 0, cost: 0 }
   }
 
-  @price(lay_out(@division.terms, groups, @division, @tariff), stalls)
+  @price(lay_out(@division.terms, groups, @division, @tariff), present)
 }
 
 // No layout of these groups gains more than this.
-fn Manager.gain_limit(self, groups: [Group], stalls: Int, tariff: Tariff) -> i128 {
+fn Manager.gain_limit(self, groups: [Group], present: Prediction, tariff: Tariff) -> i128 {
   proved require is_grouping(@division.terms, groups)
 
-  i128(stalls) * tariff.horizon - fewest_cycles(groups, @division, tariff)
+  present.loss() * tariff.horizon - fewest_cycles(groups, @division, tariff)
 }
 
-fn Manager.price(self, take division: Division, stalls: Int) -> Proposal {
-  proved require division.terms == @division.terms and stalls == @stalls()
+fn Manager.price(self, take division: Division, present: Prediction) -> Proposal {
+  proved require division.terms == @division.terms and present == @present()
   claim is_priced(result, self)
 
   moved = @division.moved_ways(division)
-  saving = i128(stalls - predicted_stalls(division, @demands)) * @tariff.horizon
-  Proposal { division, moved, saving, cost: moved.count_ones() * @tariff.refill }
+  next = predict(division, @demands)
+  saving = (present.loss() - next.loss()) * @tariff.horizon
+  in_fines = (i128(present.fines) - next.fines) * @tariff.horizon
+  Proposal { division, moved, saving, in_fines, cost: moved.count_ones() * @tariff.refill }
 }
 
-// This is slow, so a decision works it out once and passes it on as `stalls`.
-fn Manager.stalls(self) -> Int { predicted_stalls(@division, @demands) }
+// This is slow, so a decision works it out once and passes it on as `present`.
+fn Manager.present(self) -> Prediction { predict(@division, @demands) }
 
 spec fn gain(proposal: Proposal) -> Int { proposal.saving - proposal.cost }
 
 spec fn is_priced(proposal: Proposal, manager: Manager) -> Bool {
-  before = predicted_stalls(manager.division, manager.demands)
-  after = predicted_stalls(proposal.division, manager.demands)
+  before = predict(manager.division, manager.demands)
+  after = predict(proposal.division, manager.demands)
   proposal.division.terms == manager.division.terms
     and proposal.moved == manager.division.moved_ways(proposal.division)
-    and proposal.saving == (before - after) * manager.tariff.horizon
+    and proposal.in_fines == (before.fines - after.fines) * manager.tariff.horizon
+    and proposal.saving - proposal.in_fines
+      == (before.stalls - after.stalls) * manager.tariff.horizon
     and proposal.cost == proposal.moved.count_ones() * manager.tariff.refill
 }
 
-// Returns the cycles that all the tasks would lose to misses in one epoch.
-fn predicted_stalls(division: Division, demands: [Demand]) -> Int {
-  var total = 0
+// The cycles that all the tasks would lose to misses in one epoch, and be fined for it.
+data Prediction { stalls: Int, fines: Loss }
+
+fn Prediction.loss(self) -> i128 { i128(@stalls) + @fines }
+
+fn predict(division: Division, demands: [Demand]) -> Prediction {
+  var total = Prediction { stalls: 0, fines: 0 }
   for class, tasks in division.members() {
-    total += shared_stalls(tasks, demands)[division.masks[class].count_ones()]
+    (at_each_size, ways) = (forecast(tasks, demands), division.masks[class].count_ones())
+    total.stalls += at_each_size.stalls[ways]
+    total.fines += at_each_size.fines[ways]
   }
 
   total

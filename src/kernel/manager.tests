@@ -9,8 +9,12 @@ fn Manager.decide(edit self, misses: [Curve]) -> Decision {
   @end_epoch(misses.map(curve => exact_sample([curve])))
 }
 
+fn without_targets(terms: Terms, tariff: Tariff, penalties: [Penalty]) -> Manager {
+  Manager(terms, tariff, penalties, List.filled(penalties.size, none))
+}
+
 fn two_tasks(refill: RefillCycles, horizon: Epochs) -> Manager {
-  Manager(Terms.new(8, 2, [0, 0]), Tariff { refill, horizon }, [10, 10])
+  without_targets(Terms.new(8, 2, [0, 0]), Tariff { refill, horizon }, [10, 10])
 }
 
 // After one epoch the loop's misses count for 500, so two more ways would save 5,000 cycles in
@@ -33,7 +37,7 @@ test "a steady workload is left alone after one change, even if refills are free
 }
 
 test "the ways go to the task whose misses cost more" {
-  var manager = Manager(Terms.new(8, 2, [0, 0]), Tariff { refill: 1, horizon: 1 }, [10, 30])
+  var manager = without_targets(Terms.new(8, 2, [0, 0]), Tariff { refill: 1, horizon: 1 }, [10, 30])
   _ = manager.decide([cliff(2000, fits_in: 7), cliff(1000, fits_in: 7)])
   expect manager.division.mask_of(1).count_ones() == 7
 }
@@ -41,20 +45,22 @@ test "the ways go to the task whose misses cost more" {
 // Each task starts with four ways, and the loop would save 5,000 cycles in seven.
 test "ways are taken from the stream next door, without shifting the other streams" {
   tariff = Tariff { refill: 1000, horizon: 1 }
-  var manager = Manager(Terms.new(16, 4, [0, 0, 0, 0]), tariff, [10, 10, 10, 10])
+  var manager = without_targets(Terms.new(16, 4, [0, 0, 0, 0]), tariff, [10, 10, 10, 10])
   expect manager.decide([cliff(1000, fits_in: 7), flat(900), flat(900), flat(900)])
     is :changed(Proposal { saving: 5000, moved: 0b0111_0000, .. })
 }
 
 // The loop needs seven of the eight ways, so the idle tasks can't each keep one.
 test "of groupings that gain the same, the one with more classes wins" {
-  var manager = Manager(Terms.new(8, 3, [0, 0, 0]), Tariff { refill: 0, horizon: 1 }, [1, 1, 1])
+  var manager =
+    without_targets(Terms.new(8, 3, [0, 0, 0]), Tariff { refill: 0, horizon: 1 }, [1, 1, 1])
   _ = manager.decide([cliff(1000, fits_in: 7), flat(0), flat(0)])
   expect manager.division.masks.size == 2 and manager.division.mask_of(0).count_ones() == 7
 }
 
 test "a task that starts to stream is moved in with the other stream" {
-  var manager = Manager(Terms.new(12, 2, [0, 0, 0]), Tariff { refill: 1, horizon: 1 }, [1, 1, 1])
+  var manager =
+    without_targets(Terms.new(12, 2, [0, 0, 0]), Tariff { refill: 1, horizon: 1 }, [1, 1, 1])
   (loops, streams) = (cliff(1000, fits_in: 5), flat(9000))
   _ = manager.decide([loops, streams, loops])
   expect manager.division.members().sorted() == [[0, 2], [1]]
@@ -65,7 +71,7 @@ test "a task that starts to stream is moved in with the other stream" {
 // At first the loop needs every way, so all the tasks come to share one class.
 test "of very many partings, those that could gain the most are tried" {
   terms = Terms.new(8, 2, List.filled(60, 0))
-  var manager = Manager(terms, Tariff { refill: 1, horizon: 1 }, List.filled(60, 1))
+  var manager = without_targets(terms, Tariff { refill: 1, horizon: 1 }, List.filled(60, 1))
   var misses = List.filled(60, flat(0))
   misses[0] = cliff(1000, fits_in: 8)
   _ = manager.decide(misses)
@@ -82,7 +88,8 @@ test "of very many partings, those that could gain the most are tried" {
 // The first task starts in four ways beside a slow stream, and a fast stream has the other four.
 // Giving that class two more moves two ways. Putting the streams together moves all eight.
 fn beside_a_slow_stream(misses: Curve, refill: RefillCycles) -> Decision {
-  var manager = Manager(Terms.new(8, 2, [0, 0, 0]), Tariff { refill, horizon: 1 }, [10, 10, 10])
+  var manager =
+    without_targets(Terms.new(8, 2, [0, 0, 0]), Tariff { refill, horizon: 1 }, [10, 10, 10])
   manager.decide([misses, flat(100), flat(9000)])
 }
 
@@ -117,7 +124,7 @@ test "for tasks that don't share, a saving is the misses avoided times their pen
   first_minimum: u8,
 ) {
   terms = Terms.new(32, 2, [1 + Int(first_minimum) % 31, 0])
-  var manager = Manager(terms, Tariff { refill: 3, horizon }, penalties)
+  var manager = without_targets(terms, Tariff { refill: 3, horizon }, penalties)
   before = manager.division
   curves = counts.map(each => {
     misses = each.sorted().reversed()
@@ -148,7 +155,7 @@ fn random_manager(edit rng: random.Rng) -> Manager {
   ways = rng.between(promises.sum() + 1, 11)
   classes = promises.count(promise => promise > 0) + rng.between(1, 4)
   tariff = Tariff { refill: 50 * rng.below(4) * rng.below(4), horizon: rng.between(1, 3) }
-  Manager(Terms.new(ways, classes, promises), tariff, promises.map(_ => rng.between(1, 2)))
+  without_targets(Terms.new(ways, classes, promises), tariff, promises.map(_ => rng.between(1, 2)))
 }
 
 // Each task may have a loop, random reads and a stream, or none of them.
@@ -177,8 +184,8 @@ fn at_all_sizes(terms: Terms, class_of: [Size]) -> List<Division> {
 }
 
 // The gain counts first, then how few ways move, and then how even the classes are.
-fn Manager.merit(self, before: Division, after: Division) -> (Int, Int, Int) {
-  saving = predicted_stalls(before, @demands) - predicted_stalls(after, @demands)
+fn Manager.merit(self, before: Division, after: Division) -> (i128, Int, Int) {
+  saving = predict(before, @demands).loss() - predict(after, @demands).loss()
   moved = before.moved_ways(after).count_ones()
   squares = after.masks.sum(mask => mask.count_ones().pow(2))
   (saving * @tariff.horizon - moved * @tariff.refill, -moved, -squares)
@@ -235,7 +242,7 @@ test "no grouping gains more than its limit, at any sizes in any order" (seed: u
   _ = manager.decide(random_misses(manager.division.terms, edit rng))
   var tried = manager.regroupings()
   for edit groups in tried {
-    limit = manager.gain_limit(groups, manager.stalls(), manager.tariff)
+    limit = manager.gain_limit(groups, manager.present(), manager.tariff)
     rng.shuffle(edit groups)
     for rival in at_all_sizes(manager.division.terms, classes_of(groups)) {
       expect manager.merit(manager.division, rival).0 <= limit
@@ -276,9 +283,9 @@ test "a kept division is explained by a change that saves cycles but doesn't pay
     if manager.unpaid_change() is some(change) {
       expect 0 < change.saving <= change.cost
     } else {
-      least = predicted_stalls(before, manager.demands)
+      least = predict(before, manager.demands).loss()
       for rival in at_all_sizes(before.terms, before.class_of) {
-        expect predicted_stalls(rival, manager.demands) >= least
+        expect predict(rival, manager.demands).loss() >= least
       }
     }
   })
@@ -287,7 +294,8 @@ test "a kept division is explained by a change that saves cycles but doesn't pay
 // Runs a manager on random curves, and looks at each division from each task's side.
 fn expect_sound_divisions(terms: Terms, edit rng: random.Rng) {
   (ways, promises, task_count) = (terms.ways, terms.promises, terms.task_count())
-  var manager = Manager(terms, Tariff { refill: 20, horizon: 1 }, List.filled(task_count, 1))
+  var manager =
+    without_targets(terms, Tariff { refill: 20, horizon: 1 }, List.filled(task_count, 1))
   for _ in 0..3 {
     _ = manager.decide(List.filled_by(task_count, _ => {
       (edge, height, slope) = (rng.below(ways + 2), rng.below(3) * 500, rng.below(3))
