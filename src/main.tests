@@ -46,6 +46,10 @@ test "it prints the masks and the speeds, from a file or from standard input" wi
   })
 }
 
+test "without targets, the fine changes nothing" with scenarios {
+  expect_report("fine {each(0, 1000)}\n{two_tasks}", two_tasks_report)
+}
+
 test "--explain adds the estimates, and each change that didn't pay" with scenarios {
   with_tool(() => {
     dear = "refill 30000\nsampled 16\n{two_tasks}\ntask nap\nidle"

@@ -56,3 +56,12 @@ test "what was reached is rounded like a miss rate" (part: u16, whole: u16) {
   (alone, real) = each((Int(part), Int(whole)), (2101, 2000))
   expect reached(Times { real, alone }) == miss_rate(Counters { accesses: real, misses: alone })
 }
+
+test "either part of a saving may be negative or zero" {
+  division = Division.of(Terms.new(2, 1, [0]), [2], [0]) else panic("refused")
+  proposal = Proposal { division, moved: 0b11, saving: 5000, in_fines: -123_000, cost: 9 }
+  expect bargain(proposal)
+    == "moving 2 ways saves 5,000 cycles (128,000 in stalls, -123,000 in fines) and costs 9."
+  expect bargain(Proposal { ..proposal, in_fines: 5000 })
+    == "moving 2 ways saves 5,000 cycles (0 in stalls, 5,000 in fines) and costs 9."
+}

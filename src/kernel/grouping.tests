@@ -1,5 +1,6 @@
 import random
-import ./samples { looping, streaming }
+import ./samples { cliff, looping, streaming, targeted }
+import ./target { Target }
 import ./terms { Promise }
 
 fn tasks_of(terms: Terms, demands: [Demand]) -> List<List<List<TaskId>>> {
@@ -18,6 +19,14 @@ test "if every task has a promise, there's just one grouping" {
 test "streams are put together, away from the loops" {
   demands = [looping(900, fits_in: 5), streaming(2000), looping(800, fits_in: 4), streaming(3000)]
   expect tasks_of(Terms.new(16, 2, [0, 0, 0, 0]), demands) == [[[0, 2], [1, 3]], [[0, 1, 2, 3]]]
+}
+
+// The small loop has the least to lose beside the stream, until that's fined.
+test "a task with a target is kept from a partner that would make it overrun" {
+  (fine, streams_with) = each((0, 0), (100, 1))
+  small = targeted(cliff(100, fits_in: 2), Target { percent: 90, work: 1, fine })
+  demands = [small, looping(900, fits_in: 6), streaming(3000)]
+  expect tasks_of(Terms.new(8, 2, [0, 0, 0]), demands)[0].has([streams_with, 2])
 }
 
 test "a promised task stays alone, even if it's only a stream" {
