@@ -12,6 +12,7 @@ check_divisions() {
       used += $4
       seen += NF - 4
     }
+    $1 == "task" { exit }
     NF == 0 {
       if (used != ways || seen != tasks) bad = 1
       used = seen = 0
@@ -32,6 +33,18 @@ echo "the most tasks, ways and classes"
 } | "$PROGRAM" > out
 check_divisions 32 1024
 grep -q changed out
+
+echo "the same, with a target for every task and the greatest fine"
+{
+  printf 'ways 32\nclasses 32\nepochs 2\ncycles 1000000\nrefill 0\nfine 1000\nhorizon 1000000\n'
+  for i in $(seq 1 512); do
+    printf 'task l%s\ntarget 100\npenalty 10000\nloop %sK\n' "$i" "$i"
+    printf 'task r%s\ntarget %s\nrandom %sK\n' "$i" $((1 + i % 100)) "$i"
+  done
+} | "$PROGRAM" > out
+check_divisions 32 1024
+grep -q 'changed.* in fines' out
+[ "$(grep -c '% *[0-2] of 2$' out)" = 1024 ]
 
 echo "the largest cache, buffer, penalty and horizon, in the longest epoch"
 "$PROGRAM" > out <<'END'
