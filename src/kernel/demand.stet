@@ -36,11 +36,15 @@ pub fn Demand.learn(edit self, latest: Sample) {
   }
 }
 
+spec fn is_fined(demand: Demand) -> Bool { demand.target is some(target) and target.fine > 0 }
+
 // Returns the task's stalls in a class of its own, in fractions of a cycle.
 fn Demand.stalls_alone(self, ways: Int) -> Int { @by_set.sum(misses => misses[ways]) * @penalty }
 
 // Adds the task's fine at each size, given its own stalls there.
 fn Demand.add_fines(self, stalls: Curve, edit fines: LossCurve) {
+  claim is_fined(self) or fines == old fines
+
   target = @target else return
   work = @accesses * target.work / parts_per_miss
   time_alone = work + @stalls_alone(max_ways) / parts_per_miss
@@ -63,6 +67,11 @@ pub fn Forecast.losses(self) -> LossCurve {
 
 // Each set is predicted by itself, since tasks whose data is in different sets don't compete.
 pub fn forecast(tasks: [TaskId], demands: [Demand]) -> Forecast {
+  // Without targets, or with no fine, only stalls count.
+  claim if every task in tasks { not is_fined(demands[task]) } {
+    every fine in result.fines { fine == 0 }
+  }
+
   // Until the end, each item but the first holds only the change from the one before.
   var stalls = zero_curve, own_stalls = Map<TaskId, Curve>()
   for task in tasks {
@@ -90,7 +99,10 @@ pub fn forecast(tasks: [TaskId], demands: [Demand]) -> Forecast {
   }
 
   var fines: LossCurve = [0; max_ways + 1]
-  for task, own in own_stalls { demands[task].add_fines(whole_cycles(own), edit fines) }
+  for task in tasks {
+    if own_stalls.get(task) is some(own) { demands[task].add_fines(whole_cycles(own), edit fines) }
+  }
+
   Forecast { stalls: whole_cycles(stalls), fines }
 }
 

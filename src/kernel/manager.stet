@@ -153,7 +153,7 @@ fn Manager.resizing(self) -> Proposal {
 
 // Most groupings couldn't pay in any order. For those it proposes no change, without a search.
 fn Manager.propose(self, groups: [Group], present: Prediction) -> Proposal {
-  proved require is_grouping(@division.terms, groups) and present == @present()
+  proved require is_grouping(@division.terms, groups) and present == predict(@division, @demands)
   claim is_priced(result, self)
 
   if @gain_limit(groups, present, @tariff) <= 0 {
@@ -171,7 +171,7 @@ fn Manager.gain_limit(self, groups: [Group], present: Prediction, tariff: Tariff
 }
 
 fn Manager.price(self, take division: Division, present: Prediction) -> Proposal {
-  proved require division.terms == @division.terms and present == @present()
+  proved require division.terms == @division.terms and present == predict(@division, @demands)
   claim is_priced(result, self)
 
   moved = @division.moved_ways(division)
