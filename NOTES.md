@@ -9,8 +9,8 @@ There are none.
 3. Every task is in exactly one class, every class has a task, and no more classes are used than the
    hardware has.
 4. A task that was promised some ways always has at least that many, in a class of its own, so nobody
-   else can put data in them. A promise that can't be kept is refused at the start. No target takes
-   one away.
+   else can put data in them. A promise that can't be kept is refused at the start. No target
+   takes one away.
 5. The division changes only when the predicted saving, over the stated `horizon`, is more than the
    stated cost of refilling the ways that move. A saving, here and in every rule below, is the fall
    in stalls plus the fall in fines for missed targets.
@@ -22,7 +22,8 @@ There are none.
    it had. So it never keeps a division while resizing its classes would pay.
 9. Nor does it keep one while putting all the unpromised tasks in one class would pay. That class is
    tried at every place among the promised ones, in their present order.
-10. Without targets, `fine` changes nothing in the report. With `fine 0`, targets change no division.
+10. Without targets, `fine` changes nothing in the report. With `fine 0`, targets change no
+    division.
 
 ## Other rules
 - Before anything is measured, the minimums are given, and the other ways are spread to make the

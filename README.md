@@ -7,7 +7,7 @@ compared with the same machine left undivided.
 
     stet build
     tmp/main scenarios/studio.txt
-    tmp/main --explain scenarios/studio.txt   # also the estimates, and changes that didn't pay
+    tmp/main --explain scenarios/studio.txt   # also estimates, missed targets and unpaid changes
 
 With no file, it reads the scenario from standard input:
 
@@ -43,6 +43,7 @@ Each line is a setting, a `task NAME`, or one of that task's phases. `#` starts 
 | `cycles` | the length of an epoch | 10000000 | 1 to 10^9 |
 | `refill` | the cycles that it costs to refill one moved way | 200 for each set | 0 to 10^15 |
 | `horizon` | the epochs over which a saving is counted | 4 | 1 to 10^6 |
+| `fine` | the cycles that each cycle of a target's overrun is fined | 100 | 0 to 1000 |
 | `seed` | for the random accesses | 1 | 0 or more |
 
 There can be up to 1,024 tasks, each on its own core. These follow a `task` line:
@@ -50,6 +51,7 @@ There can be up to 1,024 tasks, each on its own core. These follow a `task` line
 | Setting | Meaning | Default | Range |
 |-|-|-|-|
 | `minimum` | the ways promised to it, which it never shares | 0 | 0 to 32 |
+| `target` | the speed that it asks for, as a percentage of its speed alone | none | 1 to 100 |
 | `work` | the cycles that an access takes if it hits | 40 | 1 to 10^6 |
 | `penalty` | the further cycles that a miss takes | 200 | 0 to 10^4 |
 
@@ -64,6 +66,44 @@ There can be up to 1,024 tasks, each on its own core. These follow a `task` line
 A phase that ends in `for 20` lasts 20 epochs, and after its last phase a task starts again. A phase
 without `for` lasts to the end of the run.
 
+## Asking for a speed
+
+`target 90` asks for 90% of the speed that a task would have alone in the whole cache. Without that
+line, this render would stay in 8 ways, since the batch job has more to lose:
+
+    $ printf 'task render\ntarget 90\nwork 400\nloop 1664K\ntask batch\nwork 20\nloop 900K\n' | tmp/main
+    At the start:
+      class  mask                      ways  tasks
+          0  0x00ff  ........########     8  render
+          1  0xff00  ########........     8  batch
+
+    After epoch 3, changed: moving 5 ways saves 175,239,004 cycles (-326,140,196 in stalls, 501,379,200 in fines) and costs 2,048,000.
+      class  mask                      ways  tasks
+          0  0x1fff  ...#############    13  render
+          1  0xe000  ###.............     3  batch
+
+    task    misses shared  misses divided   speed
+    render         100.0%            6.2%  +45.5%
+    batch            0.1%           55.8%  -84.7%
+
+    task    target  reached  epochs met
+    render     90%    98.3%    37 of 40
+
+A task's *time* in an epoch is its accesses times `work`, plus its *stalls*, which are its misses
+times `penalty`. Its *time alone* is the same, with its estimated misses in all the ways. It's
+allowed its time alone times 100, divided by the target and rounded down, and any more is *overrun*.
+The manager fines each cycle of predicted overrun `fine` cycles, and a saving is the fall in stalls
+plus the fall in fines. So a change may add stalls to avoid fines, and targets that can't all be met
+compete by their fines. Beating a target earns only the stalls saved.
+
+`reached` is the whole run's time alone as a percentage of its time, and sampling may put it above
+100%. An epoch is met if it had no overrun, and isn't counted if the task made no access.
+`--explain` lists the targets that were missed in each epoch.
+
+**Only a `minimum` is a guarantee.** A target is never refused for lack of room, its task may share
+a class, and the first division ignores it. A run that misses one still exits with 0. A task may
+have both.
+
 ## How it decides
 
 The manager is in src/kernel/, and the simulated hardware in src/machine/. After each epoch:
@@ -73,13 +113,15 @@ The manager is in src/kernel/, and the simulated hardware in src/machine/. After
    all the tasks that have no minimum. The tasks that would harm each other least are joined first.
    If there's room for another class, each task that shares is also tried in one of its own.
 3. **lookahead:** for classes in a given order, it finds the sizes that keep the minimums and gain
-   the most. The gain is the predicted saving less the refill of the ways that move.
+   the most. The gain is the predicted saving, with fines, less the refill of the ways that move.
 4. **layout, order:** classes are put elsewhere in the order, for as long as that gains more.
 5. **manager:** the new division is used only if its saving exceeds the cost of the refill.
 
 These are its limits:
 
 - The choice of partners and of the order are heuristics, so a better division may be missed.
+- Predictions for a shared class can be too hopeful, so a target may be missed even when there was
+  room to meet it.
 - A promised task never shares a class, since a neighbor there could push out all of its data. So it
   keeps its minimum even while it's idle, and promises that need more classes than there are get
   refused.
@@ -94,29 +136,36 @@ These are its limits:
 Two tasks run at about 150 million accesses a second. With 1,024 tasks in 32 classes, an epoch takes
 about 3 seconds. Sampling 1,024 sets as well makes that 3 minutes and 1 GB. With 16 or more
 classes in 32 ways, a decision that ends in a change can take from 50 ms to about half a second.
+A target on each of 1,024 tasks adds up to about a second to an epoch with the usual sampling.
 
 ## What's proved
 
 - **Divisions.** Each class holds a contiguous, nonempty run of ways and has at least one task, the
   runs cover the cache exactly once, and each task is in one of no more classes than the hardware
-  has. A promised task has at least its minimum, in a class of its own.
+  has. A promised task has at least its minimum, in a class of its own, whatever the targets.
 - **The policy never proposes a division that breaks those rules,** for any number of tasks and
   classes and any estimates. Each proposal is still checked as the program runs. How good it is, is
   only tested.
 - **Promises hold on the machine.** The divided machine always has the manager's masks. An access
   changes no line outside its task's mask, and a promised task's ways never hold another task's
   data. Which of its own lines a task loses on a miss is only tested.
-- **The sizes are the best for their order.** Given each class's predicted stalls and the ways that
-  it holds now, no other sizes that keep the minimums gain more. Of those that gain the same, none
-  keep more ways in place, and of those, none are more even. That the search is given the right
-  stalls and ways, so that its gain is the one in the report, is only tested.
+- **The sizes are the best for their order.** Given each class's predicted stalls plus fines, and
+  the ways that it holds now, no other sizes that keep the minimums gain more. Of those that gain
+  the same, none keep more ways in place, and of those, none are more even. That the search is given
+  the right cycles and ways, so that its gain is the one in the report, is only tested.
 - **There's a grouping for every possible number of classes,** and the manager weighs each of them.
   It passes over one if a quick limit says that no order of it could pay. That limit is only tested.
-- **A change has to pay.** The division changes only when the predicted saving over the horizon
-  exceeds the stated cost of the ways that move, which are exactly those that some task gains or
-  loses. Of the proposals that it tries, the manager goes by one that gains the most after its
-  refill, and takes it whenever it pays. It has the scenario's prices and each task's own penalty.
-  The prediction itself, and which proposals are tried, are only tested.
+- **A change has to pay.** The division changes only when the predicted fall in stalls and fines
+  over the horizon exceeds the stated cost of the ways that move, which are exactly those that some
+  task gains or loses. Of the proposals that it tries, the manager goes by one that gains the most
+  after its refill, and takes it whenever it pays. It has the scenario's prices, and each task's own
+  penalty and target. The prediction itself, and which proposals are tried, are only tested.
+- **A class is never fined if none of its tasks has a target, or if `fine` is 0.** That the stalls
+  are then predicted as if there were no targets, and so the divisions are the same, is only tested.
+- **An epoch counts as met just when the task made an access and had the speed that it asked for,**
+  given its counts and the estimate. If every counted epoch is met, the run's totals reach the
+  target too. That those are the right counts and estimate, and add up to the totals, is only
+  tested.
 - **A change empties exactly the ways that were priced,** and keeping the division empties none.
 - **The monitor is exact for the sets that it samples.** At every size up to the cache's, it counts
   the misses that a plain cache would have had on the reads that it was shown. Each sample carries
@@ -141,7 +190,9 @@ or outside randomness can change the report.
 - No other sizes gain more, for the classes and order that the manager chose or those that it had.
   Nor does putting all the unpromised tasks in one class, or giving one task a class of its own.
   That's tried on up to five tasks and eleven ways, as are the order of classes that part and what
-  `--explain` says of a kept division.
+  `--explain` says of a kept division. Each is tried with targets and without.
+- Predicted fines follow the rule above for tasks that don't share. In a shared class, the tasks'
+  own stalls add up to the class's.
 - No sizes that are as good for every class would move fewer ways, in the order that's chosen or
   with any one class put elsewhere. That's tried on up to five classes and eleven ways.
 - Beside promises, the other tasks are grouped as in a cache of just the ways that are left.
