@@ -1,7 +1,12 @@
 # Notes
 
 ## Open questions
-There are none.
+The ticket for `start` doesn't cover these two cases. Each is refused, since any run would break
+either a start or a rule below.
+- **Should a start below the task's own minimum be allowed?** It would break rule 4, and raising it
+  to the minimum would break rule 11.
+- **If every task has a start and ways are left over, who should get them?** Leaving them unused
+  would break rule 2 or 3, and giving them to a task would break rule 11.
 
 ## What must always hold
 1. Every class holds one unbroken run of ways, and never an empty one.
@@ -10,7 +15,7 @@ There are none.
    hardware has.
 4. A task that was promised some ways always has at least that many, in a class of its own, so nobody
    else can put data in them. A promise that can't be kept is refused at the start. No target
-   takes one away.
+   or start takes one away.
 5. The division changes only when the predicted saving, over the stated `horizon`, is more than the
    stated cost of refilling the ways that move. A saving, here and in every rule below, is the fall
    in stalls plus the fall in fines for missed targets.
@@ -24,10 +29,17 @@ There are none.
    tried at every place among the promised ones, in their present order.
 10. Without targets, `fine` changes nothing in the report. With `fine 0`, targets change no
     division.
+11. Every run that goes ahead begins with the starts that were given. Each of those tasks has exactly
+    that many ways in a class of its own, from the lowest way up, in the order listed.
+12. A start counts only in the first division. The manager weighs leaving that division just as it
+    weighs leaving any other, and a scenario without starts is run as if there were no such setting.
 
 ## Other rules
-- Before anything is measured, the minimums are given, and the other ways are spread to make the
-  classes as even as they can be. That first division costs nothing.
+- Before anything is measured, the tasks without a start divide the ways and classes that the starts
+  leave, as they would a cache of that size. The minimums are given, and the other ways are spread
+  to make the classes as even as they can be. That first division costs nothing.
+- Starts have to leave room for the other tasks' minimums too, or the scenario is short of ways or
+  of classes. A shortage is reported before a start below its minimum, or ways that are left over.
 - A way has moved if any task gains or loses it, so regrouping a class moves all of its ways.
 - A moved way is emptied, and the tasks then pay for the refill in misses. `refill` is only the
   price that the manager goes by.
