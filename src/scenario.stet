@@ -1,6 +1,8 @@
 // Reads a scenario: the machine, the manager's settings and the tasks. README.md gives the format.
 import settings { SizeBase }
 import ./geometry { Geometry, SetCount, line_bytes, max_sets }
+import ./kernel/division { Division }
+import ./kernel/opening { even_division }
 import ./kernel/target { Fine, Target, Work }
 import ./kernel/tariff { Epochs, Tariff }
 import ./kernel/terms { Promise, Refusal, Terms, max_tasks }
@@ -14,7 +16,7 @@ const usual_sampled_sets = 32
 
 pub data Scenario {
   geometry: Geometry,
-  terms: Terms,
+  first_division: Division,
   tariff: Tariff,
   sampled_sets: SetCount,
   epochs: Epochs,
@@ -24,8 +26,8 @@ pub data Scenario {
   workloads: List<Workload>,
   targets: List<Target?>,
 }
-  where terms.ways == geometry.ways
-    and names.size == workloads.size == targets.size == terms.promises.size
+  where first_division.terms.ways == geometry.ways
+    and names.size == workloads.size == targets.size == first_division.terms.promises.size
 
 // A mistake in the scenario. It has no line if it's in how the lines fit together.
 pub data Invalid { line: Int?, message: Text }
@@ -168,7 +170,7 @@ fn Draft.finish(self) -> Scenario {
   refill = @values.get(:refill) else (geometry.sets * usual_penalty)
   Scenario {
     geometry,
-    terms,
+    first_division: even_division(terms),
     tariff: Tariff { refill, horizon: @values.get(:horizon) else 4 },
     sampled_sets,
     epochs: @values.get(:epochs) else 40,

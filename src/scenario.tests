@@ -31,7 +31,7 @@ const full_scenario = """
 test "every setting and phase is read" {
   expect Scenario.parse(full_scenario) == Scenario {
     geometry: Geometry { sets: 64, ways: 12 },
-    terms: Terms.new(12, 3, [2, 0]),
+    first_division: Division.of(Terms.new(12, 3, [2, 0]), [6, 6], [0, 1]) else panic("refused"),
     tariff: Tariff { refill: 77, horizon: 6 },
     sampled_sets: 8,
     epochs: 9,

@@ -58,14 +58,15 @@ pub proof fn promise_is_kept(simulation: Simulation, task: TaskId) {
 }
 
 pub fn Simulation.new(scenario: Scenario) -> Simulation {
-  // The manager goes by the scenario's own promises, prices and targets.
-  claim result.manager.division.terms == scenario.terms and result.manager.tariff == scenario.tariff
+  // The manager goes by the scenario's own first division, promises, prices and targets.
+  claim result.manager.division == scenario.first_division
+    and result.manager.tariff == scenario.tariff
   claim result.manager.penalties() == scenario.workloads.map(workload => workload.penalty)
   claim result.manager.targets() == scenario.targets
 
   workloads = scenario.workloads
   penalties = workloads.map(workload => workload.penalty)
-  manager = Manager(scenario.terms, scenario.tariff, penalties, scenario.targets)
+  manager = Manager(scenario.first_division, scenario.tariff, penalties, scenario.targets)
   shared = Machine(scenario.geometry, workloads, scenario.epoch_cycles, scenario.seed)
   var divided = copy shared
   divided.apply(manager.division)

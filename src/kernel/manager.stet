@@ -8,7 +8,6 @@ import ./layout { fewest_cycles, lay_out }
 import ./monitor { Sample }
 import ./target { Target }
 import ./tariff { Tariff, free_refills }
-import ./terms { Terms }
 import ./ways { Mask }
 
 // A division that the manager considered. The saving and the cost are in cycles. `in_fines` is
@@ -26,19 +25,19 @@ pub type Manager {
 pub spec fn Manager.penalties(self) -> [Penalty] { @demands.map(demand => demand.penalty) }
 pub spec fn Manager.targets(self) -> [Target?] { @demands.map(demand => demand.target) }
 
-// With nothing measured yet, the promises are given and the other ways are spread evenly.
+// It may begin in any division, and isn't told how that one was chosen.
 pub fn Manager.new(
-  terms: Terms,
+  take division: Division,
   tariff: Tariff,
   penalties: [Penalty],
   targets: [Target?],
 ) -> Manager {
-  require penalties.size == targets.size == terms.task_count()
-  claim result.division.terms == terms and result.tariff == tariff
+  require penalties.size == targets.size == division.terms.task_count()
+  claim result.division == old division and result.tariff == tariff
   claim result.penalties() == penalties and result.targets() == targets
 
   demands = List.filled_by(penalties.size, task => Demand(penalties[task], targets[task]))
-  Manager { tariff, demands, division: lay_out(terms, groupings(terms, demands)[0], none, tariff) }
+  Manager { tariff, demands, division }
 }
 
 // Takes each task's sample of the epoch that has ended, and decides the next division.

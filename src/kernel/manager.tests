@@ -1,9 +1,10 @@
 import random
 import ./curve { Curve, curve_of }
+import ./opening { even_division }
 import ./samples { all_sizes, classes_of, cliff, flat, full_sample }
 import ./target { Fine }
 import ./tariff { Epochs, RefillCycles }
-import ./terms { Promise }
+import ./terms { Promise, Terms }
 import ./ways { WayCount, has_way }
 
 fn Manager.decide(edit self, misses: [Curve]) -> Decision {
@@ -11,7 +12,7 @@ fn Manager.decide(edit self, misses: [Curve]) -> Decision {
 }
 
 fn without_targets(terms: Terms, tariff: Tariff, penalties: [Penalty]) -> Manager {
-  Manager(terms, tariff, penalties, List.filled(penalties.size, none))
+  Manager(even_division(terms), tariff, penalties, List.filled(penalties.size, none))
 }
 
 fn two_tasks(refill: RefillCycles, horizon: Epochs) -> Manager {
@@ -155,7 +156,8 @@ test "for tasks that don't share, the part in fines is the fall in overrun times
 ) {
   terms = Terms.new(32, 2, [1 + Int(first_minimum) % 31, 0])
   tariff = Tariff { refill: 3, horizon: 5 }
-  var manager = Manager(terms, tariff, penalties, targets.map(target => some(target)))
+  var manager =
+    Manager(even_division(terms), tariff, penalties, targets.map(target => some(target)))
   before = manager.division
   halves = counts.map(each => each.sorted().reversed().map(count => Int(count)))
   proposal = match manager.decide(halves.map(half => curve_of(ways => 2 * half[ways]))) {
@@ -181,7 +183,8 @@ test "for tasks that don't share, the part in fines is the fall in overrun times
 // for 1,500 more than the first.
 fn rival_loops(fine: Fine) -> Manager {
   target = Target { percent: 100, work: 1, fine }
-  Manager(Terms.new(8, 2, [1, 0]), Tariff { refill: 1, horizon: 1 }, [1, 1], [target, none])
+  division = even_division(Terms.new(8, 2, [1, 0]))
+  Manager(division, Tariff { refill: 1, horizon: 1 }, [1, 1], [target, none])
 }
 
 test "a target gets its ways only if its fines outweigh the other task's stalls" {
@@ -203,7 +206,12 @@ test "the greatest fines don't overflow" {
   target = Target { percent: 100, work: 1, fine: 1000 }
   tariff = Tariff { refill: 10.pow(15), horizon: 1_000_000 }
   terms = Terms.new(32, 1, List.filled(1024, 0))
-  var manager = Manager(terms, tariff, List.filled(1024, 10_000), List.filled(1024, some(target)))
+  var manager = Manager(
+    even_division(terms),
+    tariff,
+    List.filled(1024, 10_000),
+    List.filled(1024, some(target)),
+  )
   sample = full_sample(cliff(1_000_000_000, fits_in: 32))
   for edit demand in manager.demands {
     for _ in 0..6 { demand.learn(sample) }
@@ -235,7 +243,7 @@ fn random_manager(has_targets: Bool, edit rng: random.Rng) -> Manager {
   terms = Terms.new(ways, classes, promises)
   penalties: List<Penalty> = promises.map(_ => rng.between(1, 2))
   if not has_targets { return without_targets(terms, tariff, penalties) }
-  Manager(terms, tariff, penalties, random_targets(promises.size, edit rng))
+  Manager(even_division(terms), tariff, penalties, random_targets(promises.size, edit rng))
 }
 
 // Each task may have a loop, random reads and a stream, or none of them.
@@ -375,7 +383,7 @@ test "targets don't change the first division, and with no fine they change none
   var rng = random.new(seed), fined = random_manager(true, edit rng)
   (terms, penalties) = (fined.division.terms, fined.demands.map(demand => demand.penalty))
   free = fined.demands.map(demand => demand.target.map(target => Target { ..target, fine: 0 }))
-  var unfined = Manager(terms, fined.tariff, penalties, free)
+  var unfined = Manager(even_division(terms), fined.tariff, penalties, free)
   var plain = without_targets(terms, fined.tariff, penalties)
   expect fined.division == plain.division
   for _ in 0..6 {
@@ -388,8 +396,12 @@ test "targets don't change the first division, and with no fine they change none
 // Runs a manager on random curves, and looks at each division from each task's side.
 fn expect_sound_divisions(terms: Terms, targets: [Target?], edit rng: random.Rng) {
   (ways, promises, task_count) = (terms.ways, terms.promises, terms.task_count())
-  var manager =
-    Manager(terms, Tariff { refill: 20, horizon: 1 }, List.filled(task_count, 1), targets)
+  var manager = Manager(
+    even_division(terms),
+    Tariff { refill: 20, horizon: 1 },
+    List.filled(task_count, 1),
+    targets,
+  )
   for _ in 0..3 {
     _ = manager.decide(List.filled_by(task_count, _ => {
       (edge, height, slope) = (rng.below(ways + 2), rng.below(3) * 500, rng.below(3))
