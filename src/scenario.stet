@@ -2,10 +2,10 @@
 import settings { SizeBase }
 import ./geometry { Geometry, SetCount, line_bytes, max_sets }
 import ./kernel/division { Division }
-import ./kernel/opening { even_division }
+import ./kernel/opening { BadStart, Start, first_division }
 import ./kernel/target { Fine, Target, Work }
 import ./kernel/tariff { Epochs, Tariff }
-import ./kernel/terms { Promise, Refusal, Terms, max_tasks }
+import ./kernel/terms { Promise, Refusal, max_tasks }
 import ./kernel/ways { max_ways }
 import ./machine/machine { EpochCycles }
 import ./machine/workload { Footprint, Pattern, Phase, Workload }
@@ -44,6 +44,7 @@ table Setting | of_task: Bool | low: Int | high: Int {
   fine        | false         | 0        | 1000
   seed        | false         | 0        | Int.max_value()
   minimum     | true          | 0        | max_ways
+  start       | true          | 1        | max_ways
   target      | true          | 1        | 100
   work        | true          | 1        | 1_000_000
   penalty     | true          | 0        | 10_000
@@ -107,7 +108,7 @@ fn Draft.add_task(edit self, words: [Str]) {
     fail BadLine { message: "there's already a task called {name}" }
   }
 
-  if @tasks.size == max_tasks { fail BadLine { message: explain(:too_many_tasks) } }
+  if @tasks.size == max_tasks { fail BadLine { message: @explain(:too_many_tasks) } }
   @tasks.push(TaskDraft { name })
 }
 
@@ -162,15 +163,23 @@ fn Draft.finish(self) -> Scenario {
   }
 
   promises: List<Promise> = @tasks.map(task => task.values.get(:minimum) else 0)
-  terms = Terms.new(geometry.ways, @values.get(:classes) else 4, promises) catch refusal {
-    fail Invalid { line: none, message: explain(refusal) }
+  starts: List<Start> = @tasks.map(task => task.values.get(:start) else 0)
+  division = first_division(geometry.ways, @values.get(:classes) else 4, promises, starts) catch e {
+    message = match e {
+      Refusal(refusal) => @explain(refusal)
+      BadStart(:below_minimum(task)) => "the start of {@tasks[task].name} is below its minimum"
+      BadStart(:ways_left_over(count)) =>
+        "every task has a start, and they leave {count} of the {geometry.ways} ways in no class"
+    }
+
+    fail Invalid { line: none, message }
   }
 
   // Unless it's stated, refilling a way costs one usual miss for each of its lines.
   refill = @values.get(:refill) else (geometry.sets * usual_penalty)
   Scenario {
     geometry,
-    first_division: even_division(terms),
+    first_division: division,
     tariff: Tariff { refill, horizon: @values.get(:horizon) else 4 },
     sampled_sets,
     epochs: @values.get(:epochs) else 40,
@@ -196,10 +205,15 @@ fn TaskDraft.target(self, fine: Fine) -> Target? {
   Target { percent: try @values.get(:target), work: @work(), fine }
 }
 
-fn explain(refusal: Refusal) -> Text {
+fn Draft.explain(self, refusal: Refusal) -> Text {
+  has_starts = @tasks.any(task => task.values.has(:start))
   match refusal {
     :no_tasks => "there are no tasks"
     :too_many_tasks => "there are more than {max_tasks} tasks"
+    :too_few_ways(needed) if has_starts =>
+      "the starts and minimums take {needed} ways, counting one for any tasks that have neither"
+    :too_few_classes(needed) if has_starts =>
+      "the starts and minimums take {needed} classes, since a task that has either can't share"
     :too_few_ways(needed) =>
       "keeping the minimums takes {needed} ways, counting one for any tasks that have none"
     :too_few_classes(needed) =>

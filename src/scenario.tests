@@ -1,3 +1,5 @@
+import ./kernel/terms { Terms }
+
 fn refusal_of(text: Str) -> Text {
   _ = Scenario.parse(text) catch e { return "{e.line else 0}: {e.message}" }
   "accepted"
@@ -17,6 +19,7 @@ const full_scenario = """
 
   task render
     minimum 2
+    start 3
     target 85
     work 30
     penalty 150
@@ -31,7 +34,7 @@ const full_scenario = """
 test "every setting and phase is read" {
   expect Scenario.parse(full_scenario) == Scenario {
     geometry: Geometry { sets: 64, ways: 12 },
-    first_division: Division.of(Terms.new(12, 3, [2, 0]), [6, 6], [0, 1]) else panic("refused"),
+    first_division: Division.of(Terms.new(12, 3, [2, 0]), [3, 9], [0, 1]) else panic("refused"),
     tariff: Tariff { refill: 77, horizon: 6 },
     sampled_sets: 8,
     epochs: 9,
@@ -80,6 +83,20 @@ test "a mistake in a target or a fine is refused" {
   expect refusal_of("fine 1\ntask a\nfine 1") == "3: fine is given twice"
 }
 
+test "a mistake in a start is refused" {
+  expect refusal_of("task a\nstart {each("0", "33", "-1", "two", "2.5", "", "2 2")}")
+    == "2: start takes a whole number from 1 to 32"
+  expect refusal_of("start 2") == "1: start has to follow a task line"
+  expect refusal_of("task a\nstart 2\nstart 2") == "3: start is given twice"
+}
+
+test "starts that would break a minimum, or leave ways unused, are refused" {
+  expect refusal_of("task a\nidle\ntask b\nminimum 3\nstart 2\nidle")
+    == "0: the start of b is below its minimum"
+  expect refusal_of("task a\nstart 4\nidle\ntask b\nstart 9\nidle")
+    == "0: every task has a start, and they leave 3 of the 16 ways in no class"
+}
+
 test "the sampled sets and the refill follow the number of sets, unless they're given" {
   scenario = Scenario.parse("sets 4\ntask a\nstream")
   expect scenario.sampled_sets == 4 and scenario.tariff.refill == 800
@@ -88,7 +105,12 @@ test "the sampled sets and the refill follow the number of sets, unless they're 
 test "each setting takes both ends of its range, and nothing beyond them" {
   setting = each(Setting.all)
   (limit, step) = each((setting.low, -1), (setting.high, 1))
-  start = if setting is :ways { "task a\nidle" } else { "ways 32\ntask a\nidle" }
+  start = match setting {
+    :ways => "task a\nidle"
+    :start => "ways {limit}\ntask a\nidle"  // A lone task's start has to fill the cache.
+    else => "ways 32\ntask a\nidle"
+  }
+
   expect refusal_of("{start}\n{setting.name} {limit}") == "accepted"
   expect refusal_of("{start}\n{setting.name} {i128(limit) + step}").contains("takes a whole number")
 }
