@@ -82,6 +82,13 @@ test "nothing moves if a refill is too dear" {
   expect run("epochs 6\nrefill 1000000\ntask render\nloop 6K\n{converter}").changes == 0
 }
 
+// The two tasks would have had four ways each anyway.
+test "starts that give the usual first division change nothing in the run" {
+  tasks = "epochs 9\ntask a\nloop 7K for 3\nidle for 3\ntask b\nskewed 9K for 4\nloop 6K\n"
+  started = tasks.replace("task a\n", "task a\nstart 4\n") + each("", "start 4")
+  expect run(started) == run(tasks) and run(tasks).changes > 1
+}
+
 test "a task that's alone runs the same on both machines" {
   outcome = run("epochs 3\ntask a\n{each("random 12K", "skewed 20K", "loop 3K")}").outcomes[0]
   expect outcome.divided == outcome.shared and outcome.shared.misses > 0
@@ -99,7 +106,7 @@ test "whatever its neighbors do, data that fits in a task's minimum stays there"
 type FewWays = Int where 2 <= it <= 8
 
 // Up to four tasks that differ in every setting, and change what they do as they run.
-fn random_scenario(ways: FewWays, seed: Int) -> Scenario {
+fn random_text(ways: FewWays, seed: Int) -> Text {
   var rng = random.new(seed)
   var text = "ways {ways}\nsets 4\nsampled {1 << rng.below(3)}\nclasses {rng.between(2, 4)}\n"
   text.add("epochs 5\ncycles 5000\nrefill {rng.below(200)}\nseed {seed}\n")
@@ -114,7 +121,13 @@ fn random_scenario(ways: FewWays, seed: Int) -> Scenario {
     }
   }
 
-  Scenario.parse(text)
+  text
+}
+
+// It's tried as it is, and with the greatest start that its first task can have.
+fn random_scenario(ways: FewWays, seed: Int) -> Scenario {
+  start = each("", "start {ways - 1}\n")
+  Scenario.parse(random_text(ways, seed).replace("task t0\n", "task t0\n{start}"))
 }
 
 // Each task's accesses are made again, as many as it made on the divided machine, in a plain cache

@@ -86,3 +86,14 @@ echo "the most tasks, with a class to spare and a change after every epoch"
   for i in $(seq 15 1024); do printf 'task i%s\nidle\n' "$i"; done
 } | timeout 30 "$PROGRAM" > out
 check_divisions 32 1024
+
+echo "the most tasks, with the most starts"
+{
+  printf 'ways 32\nclasses 32\nepochs 3\ncycles 1000000\nrefill 0\n'
+  for i in $(seq 1 993); do printf 'task r%s\nrandom %sK\n' "$i" "$i"; done
+  for i in $(seq 1 31); do printf 'task s%s\nstart 1\nloop %sK\n' "$i" $((20 * i)); done
+} | "$PROGRAM" > out
+check_divisions 32 1024
+sed -n 3p out | grep -q ' 0x00000001 .* s1$'
+sed -n 33p out | grep -q ' 0x40000000 .* s31$'
+grep -q changed out

@@ -1,6 +1,6 @@
 import random
 import ./curve { Curve, curve_of }
-import ./opening { even_division }
+import ./opening { Start, even_division, first_division }
 import ./samples { all_sizes, classes_of, cliff, flat, full_sample }
 import ./target { Fine }
 import ./tariff { Epochs, RefillCycles }
@@ -30,6 +30,22 @@ test "it changes for a saving above the cost, and not for one that only equals i
   expect even.decide(loop_and_stream()) is :kept
   expect even.unpaid_change() is some(Proposal { saving: 15_000, cost: 15_000, .. })
   expect even.division.masks == [0b0000_1111, 0b1111_0000]
+}
+
+// The loop starts five ways short, and the stream with all the rest.
+test "a start is left for a saving above the cost, and not for one that only equals it" {
+  division = first_division(8, 2, [0, 0], [1, 7])
+  var eager = Manager(division, Tariff { refill: 2999, horizon: 3 }, [10, 10], [none, none])
+  var even = Manager(division, Tariff { refill: 3000, horizon: 3 }, [10, 10], [none, none])
+  expect eager.decide(loop_and_stream()) is :changed(Proposal { saving: 15_000, cost: 14_995, .. })
+  expect even.decide(loop_and_stream()) is :kept and even.division == division
+}
+
+test "a task may lose its start, but never its minimum" {
+  division = first_division(8, 2, [2, 0], [6, 0])
+  var manager = Manager(division, Tariff { refill: 1, horizon: 1 }, [1, 1], [none, none])
+  _ = manager.decide([flat(0), curve_of(ways => 100 * max(8 - ways, 0))])
+  expect manager.division.masks == [0b0000_0011, 0b1111_1100]
 }
 
 test "a steady workload is left alone after one change, even if refills are free" {
@@ -255,9 +271,28 @@ fn random_misses(terms: Terms, edit rng: random.Rng) -> List<Curve> {
   })
 }
 
+// Gives each task in turn a random start, if there's room for it.
+fn with_random_starts(terms: Terms, edit rng: random.Rng) -> Division {
+  var starts: List<Start> = terms.promises.map(_ => 0), division = even_division(terms)
+  for task in 0..starts.size {
+    starts[task] = rng.below(terms.ways)
+    division = first_division(terms.ways, terms.classes, terms.promises, starts) catch _ {
+      starts[task] = 0
+      continue
+    }
+  }
+
+  division
+}
+
 // Shows `check` several decisions of a random manager, with the division that it had before each.
+// It begins with starts and without.
 fn for_random_decisions(seed: Int, check: fn(Manager, Division)) {
   var rng = random.new(seed), manager = random_manager(each(false, true), edit rng)
+  if each(false, true) {
+    manager.division = with_random_starts(manager.division.terms, edit rng)
+  }
+
   for _ in 0..6 {
     before = manager.division
     _ = manager.decide(random_misses(before.terms, edit rng))
