@@ -26,8 +26,9 @@ With no file, it reads the scenario from standard input:
     render          100.0%            0.5%  +485.0%
     convert         100.0%          100.0%     0.0%
 
-It exits with 1 for a scenario that's wrong or whose minimums can't be kept, 2 for a bad option or a
-file that can't be read, 3 if output was lost, and 141 if its reader stopped early, as `head` does.
+It exits with 1 for a scenario that's wrong or whose minimums or starts can't be kept, 2 for a bad
+option or a file that can't be read, 3 if output was lost, and 141 if its reader stopped early, as
+`head` does.
 
 ## Scenarios
 
@@ -51,6 +52,7 @@ There can be up to 1,024 tasks, each on its own core. These follow a `task` line
 | Setting | Meaning | Default | Range |
 |-|-|-|-|
 | `minimum` | the ways promised to it, which it never shares | 0 | 0 to 32 |
+| `start` | the ways that it has to itself in the first division | none | 1 to 32 |
 | `target` | the speed that it asks for, as a percentage of its speed alone | none | 1 to 100 |
 | `work` | the cycles that an access takes if it hits | 40 | 1 to 10^6 |
 | `penalty` | the further cycles that a miss takes | 200 | 0 to 10^4 |
@@ -65,6 +67,41 @@ There can be up to 1,024 tasks, each on its own core. These follow a `task` line
 
 A phase that ends in `for 20` lasts 20 epochs, and after its last phase a task starts again. A phase
 without `for` lasts to the end of the run.
+
+## Starting from your own division
+
+A run usually begins from an even spread. With `start`, it shows whether the manager would leave
+your own division alone, or what moving away from it would cost. This render is two ways short, and
+with `start 12` nothing would change:
+
+    $ printf 'task render\nstart 10\nloop 1536K\ntask convert\nwork 20\npenalty 20\nstream\n' | tmp/main
+    At the start:
+      class  mask                      ways  tasks
+          0  0x03ff  ......##########    10  render
+          1  0xfc00  ######..........     6  convert
+
+    After epoch 1, changed: moving 2 ways saves 6,835,600 cycles and costs 819,200.
+      class  mask                      ways  tasks
+          0  0x0fff  ....############    12  render
+          1  0xf000  ####............     4  convert
+
+    task     misses shared  misses divided    speed
+    render          100.0%            0.5%  +486.3%
+    convert         100.0%          100.0%     0.0%
+
+Each task with a start gets exactly that many ways in a class of its own, from the lowest way up, in
+the order listed. The other tasks divide the ways and classes that are left, as they would a cache
+of that size. This first division costs nothing. A start isn't a promise: from the first decision
+on, the manager may resize or move that class, or have the task share one, whenever that pays.
+
+A scenario is refused if:
+
+- the starts and the other tasks' minimums take more ways or classes than there are, or leave no way
+  or no class for the remaining tasks. The message says which is short, and names the ways if both
+  are.
+- a start is below its own task's `minimum`.
+- every task has a start, and they don't add up to the whole cache. To keep some ways spare, give
+  them to an `idle` task.
 
 ## Asking for a speed
 
@@ -143,6 +180,12 @@ A target on each of 1,024 tasks adds up to about a second to an epoch with the u
 - **Divisions.** Each class holds a contiguous, nonempty run of ways and has at least one task, the
   runs cover the cache exactly once, and each task is in one of no more classes than the hardware
   has. A promised task has at least its minimum, in a class of its own, whatever the targets.
+- **A run begins with the starts.** In the first division, each task with a start has exactly that
+  many ways, alone, just above the starts listed before it. Starts are refused just when the rules
+  above say so, and the manager and the machine begin in the scenario's first division. The manager
+  is never given the starts, so all that's said of it here goes for leaving that division too. That
+  the starts are read and passed on rightly, the reason in a refusal, and how the other tasks divide
+  what's left are only tested.
 - **The policy never proposes a division that breaks those rules,** for any number of tasks and
   classes and any estimates. Each proposal is still checked as the program runs. How good it is, is
   only tested.
@@ -187,10 +230,13 @@ or outside randomness can change the report.
   are within 1%. In the other two, random reads shared a class with a stream, and the prediction is
   12% and 16% too high.
 - Minimums are refused only if no layout could keep them, for up to three tasks and five ways.
+- Starts are refused only if no division has them, for up to three tasks and five ways. Above them,
+  the other tasks have the masks that they'd have in a cache of just what's left.
 - No other sizes gain more, for the classes and order that the manager chose or those that it had.
   Nor does putting all the unpromised tasks in one class, or giving one task a class of its own.
   That's tried on up to five tasks and eleven ways, as are the order of classes that part and what
-  `--explain` says of a kept division. Each is tried with targets and without.
+  `--explain` says of a kept division. Each is tried with targets and without, and from starts and
+  from an even spread.
 - Predicted fines follow the rule above for tasks that don't share. In a shared class, the tasks'
   own stalls add up to the class's.
 - No sizes that are as good for every class would move fewer ways, in the order that's chosen or
