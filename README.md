@@ -177,46 +177,48 @@ A target on each of 1,024 tasks adds up to about a second to an epoch with the u
 
 ## What's proved
 
-- **Divisions.** Each class holds a contiguous, nonempty run of ways and has at least one task, the
-  runs cover the cache exactly once, and each task is in one of no more classes than the hardware
-  has. A promised task has at least its minimum, in a class of its own, whatever the targets.
+- **Every division is sound.** Each class holds a contiguous, nonempty run of ways and has at least
+  one task, the runs cover the cache exactly once, and each task is in one of no more classes than
+  the hardware has. A promised task has at least its minimum, in a class of its own, whatever the
+  targets. The manager never even proposes a division that breaks these rules.
 - **A run begins with the starts.** In the first division, each task with a start has exactly that
-  many ways, alone, just above the starts listed before it. Starts are refused just when the rules
-  above say so, and the manager and the machine begin in the scenario's first division. The manager
-  is never given the starts, so all that's said of it here goes for leaving that division too. That
-  the starts are read and passed on rightly, the reason in a refusal, and how the other tasks divide
-  what's left are only tested.
-- **The policy never proposes a division that breaks those rules,** for any number of tasks and
-  classes and any estimates. Each proposal is still checked as the program runs. How good it is, is
-  only tested.
+  many ways, alone, just above the starts listed before it. Starts are refused just when "Starting
+  from your own division" says so. The rules below hold for leaving that division as for any other.
+  The reason in a refusal, and how the other tasks divide what's left, are only tested.
 - **Promises hold on the machine.** The divided machine always has the manager's masks. An access
   changes no line outside its task's mask, and a promised task's ways never hold another task's
-  data. Which of its own lines a task loses on a miss is only tested.
-- **The sizes are the best for their order.** Given each class's predicted stalls plus fines, and
-  the ways that it holds now, no other sizes that keep the minimums gain more. Of those that gain
-  the same, none keep more ways in place, and of those, none are more even. That the search is given
-  the right cycles and ways, so that its gain is the one in the report, is only tested.
-- **There's a grouping for every possible number of classes,** and the manager weighs each of them.
-  It passes over one if a quick limit says that no order of it could pay. That limit is only tested.
-- **A change has to pay.** The division changes only when the predicted fall in stalls and fines
-  over the horizon exceeds the stated cost of the ways that move, which are exactly those that some
-  task gains or loses. Of the proposals that it tries, the manager goes by one that gains the most
-  after its refill, and takes it whenever it pays. It has the scenario's prices, and each task's own
-  penalty and target. The prediction itself, and which proposals are tried, are only tested.
-- **A class is never fined if none of its tasks has a target, or if `fine` is 0.** That the stalls
-  are then predicted as if there were no targets, and so the divisions are the same, is only tested.
-- **An epoch counts as met just when the task made an access and had the speed that it asked for,**
-  given its counts and the estimate. If every counted epoch is met, the run's totals reach the
-  target too. That those are the right counts and estimate, and add up to the totals, is only
-  tested.
+  data. Whether an access hits, and which line a miss replaces, are only tested.
+- **A change has to pay, by the manager's prediction.** The division changes only when the predicted
+  fall in stalls and fines over the horizon exceeds the stated cost of the ways that move. Those are
+  exactly the ways that some task gains or loses.
 - **A change empties exactly the ways that were priced,** and keeping the division empties none.
+- **The manager takes the best of its proposals,** after their refills, whenever that one pays. It
+  considers a grouping of the tasks for every possible number of classes.
+- **The search for sizes finds the best ones,** for the order, predictions and present ways that
+  it's given. No other sizes that keep the minimums gain more. Of those that gain the same, none
+  keep more ways in place, and of those, none are more even.
+- **A class is never fined if none of its tasks has a target, or if `fine` is 0.** That targets then
+  change no division is only tested.
+- **An epoch counts as met just when the task made an access and had the speed that it asked for,**
+  going by its estimated time alone. So even a task that has the whole cache can miss `target 100`.
+  If every counted epoch is met, the run's totals reach the target too. That it's judged by its own
+  target, counts and estimate, and that those add up to the totals, is only tested.
 - **The monitor is exact for the sets that it samples.** At every size up to the cache's, it counts
-  the misses that a plain cache would have had on the reads that it was shown. Each sample carries
-  its own task's number of accesses on the divided machine. That the monitor is shown each of those
-  accesses, and the sums that scale a sample up to the whole cache, are only tested.
+  the misses that a plain cache would have had on the reads that it was shown. That it's shown all
+  of its task's reads, and the scaling of a sample up to the whole cache, are only tested.
 
-The proofs trust Stet's libraries, and take the two machines' threads to give a plain loop's result.
-They start from a scenario that has been read, and stop before the report is printed.
+Three things that these rules depend on are only tested:
+
+- **That a prediction is right.** It's made from each task's own penalty and target, but it can show
+  a saving that the machine never gets. REVIEWS.md has examples.
+- **That the manager finds a change when one would pay.** A manager that always proposed no change
+  would pass every proof. Only tests show that it skips no grouping that could pay, gives the search
+  for sizes the right figures, and proposes the groups and sizes that it found.
+- **The command around them,** which reads the scenario, asks for a decision after each epoch and
+  prints the report.
+
+The proofs trust Stet's libraries, and assume that running the two machines on separate threads
+gives the same result as running one after the other.
 
 The compiler also checks that a run uses nothing but its scenario and standard output, so no clock
 or outside randomness can change the report.
