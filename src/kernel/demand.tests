@@ -123,7 +123,5 @@ test "the tasks' own stalls add up to their class's, which no target changes" (s
   (fined, plain) = (forecast(tasks, with_targets), forecast(tasks, without))
   expect fined.stalls == plain.stalls and plain.fines == [0; 33]
   alone = tasks.sum(task => forecast([task], without).stalls[32])
-  for ways in 0..=32 {
-    expect 0 <= plain.stalls[ways] - alone - Int(fined.fines[ways]) < tasks.size
-  }
+  for ways in 0..=32 { expect plain.stalls[ways] == alone + Int(fined.fines[ways]) }
 }

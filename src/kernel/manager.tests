@@ -4,7 +4,7 @@ import ./opening { Start, even_division, first_division }
 import ./samples { all_sizes, classes_of, cliff, flat, full_sample }
 import ./target { Fine }
 import ./tariff { Epochs, RefillCycles }
-import ./terms { Promise, Terms }
+import ./terms { Promise, TaskId, Terms }
 import ./ways { WayCount, has_way }
 
 fn Manager.decide(edit self, misses: [Curve]) -> Decision {
@@ -412,6 +412,51 @@ test "a kept division is explained by a change that saves cycles but doesn't pay
       }
     }
   })
+}
+
+// Each sampled access stands for an uneven number of real ones, so predictions are seldom whole.
+fn uneven_samples(misses: [Curve], edit rng: random.Rng) -> List<Sample> {
+  misses.map(curve => Sample { ..full_sample(curve), accesses: curve[0] * rng.between(7, 20) / 7 })
+}
+
+// A penalty changes nobody's misses. So if only one task has any, a class's stalls are that task's.
+fn Manager.stalls_of(self, task: TaskId, division: Division, unpenalized: [Demand]) -> Int {
+  var demands = copy unpenalized
+  demands[task] = @demands[task]
+  sharers = division.members()[division.class_of[task]]
+  forecast(sharers, demands).stalls[division.mask_of(task).count_ones()]
+}
+
+test "a saving is the sum of the tasks' own, and some task always stalls less" (seed: u16) {
+  var rng = random.new(seed), manager = random_manager(each(false, true), edit rng)
+  var unpenalized = manager.demands.map(_ => Demand(penalty: 0))
+  for _ in 0..6 {
+    before = manager.division
+    samples = uneven_samples(random_misses(before.terms, edit rng), edit rng)
+    for task, edit demand in unpenalized { demand.learn(samples[task]) }
+    change = match manager.end_epoch(samples) {
+      :changed(best) => best
+      :kept => manager.unpaid_change() else continue
+    }
+
+    falls = List.filled_by(samples.size, task => {
+      manager.stalls_of(task, before, unpenalized)
+        - manager.stalls_of(task, change.division, unpenalized)
+    })
+
+    expect falls.any(fall => fall > 0)
+    expect change.saving - change.in_fines == falls.sum() * manager.tariff.horizon
+  }
+}
+
+test "tasks that miss as much at every size are never moved, nor offered a saving" (seed: u16) {
+  var rng = random.new(seed), manager = random_manager(each(false, true), edit rng)
+  manager.tariff = Tariff { refill: 0, horizon: 1_000_000 }
+  for _ in 0..6 {
+    misses = manager.demands.map(_ => flat(rng.below(1000)))
+    expect manager.end_epoch(uneven_samples(misses, edit rng)) is :kept
+    expect manager.unpaid_change() is none
+  }
 }
 
 test "targets don't change the first division, and with no fine they change none" (seed: u16) {
