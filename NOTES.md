@@ -33,6 +33,7 @@ either a start or a rule below.
     that many ways in a class of its own, from the lowest way up, in the order listed.
 12. A start counts only in the first division. The manager weighs leaving that division just as it
     weighs leaving any other, and a scenario without starts is run as if there were no such setting.
+13. A change is never made, or said to save cycles, unless some task is predicted to miss less.
 
 ## Other rules
 - Before anything is measured, the tasks without a start divide the ways and classes that the starts
@@ -61,9 +62,11 @@ either a start or a rule below.
 - Where a class parts and the order makes no difference, the task listed first gets the lower ways.
 - The latest epoch counts for half of a prediction, the one before it for a quarter, and so on.
   `--explain` prints each epoch's own estimates, with `-` for a task that touched no sampled set.
+- Each task's own predicted stalls are rounded down to whole cycles, and a division's stalls are
+  their sum. A saving counts however small it is.
 - A target's predicted work comes from the task's real accesses, even those in an epoch when it
-  touched no sampled set. They're averaged as its misses are, in 256ths. Its work, its own stalls
-  and its stalls alone are each rounded down to whole cycles before its overrun is worked out.
+  touched no sampled set. They're averaged as its misses are, in 256ths. Its work and its stalls
+  alone are also rounded down to whole cycles before its overrun is worked out.
 - In an epoch when a task touched no sampled set, its time alone has no misses. So any real miss
   counts against its target.
 - Whether an epoch is met goes by whole cycles and not by the printed percentage, so a target of 90

@@ -220,7 +220,7 @@ test "two loops that only fit together share a class, once that pays" with scena
           0  0x00ff  ........########     8  render
           1  0xff00  ########........     8  composite
 
-    After epoch 3, changed: moving 16 ways saves 14,121,524 cycles and costs 6,553,600.
+    After epoch 3, changed: moving 16 ways saves 14,121,528 cycles and costs 6,553,600.
       class  mask                      ways  tasks
           0  0xffff  ################    16  render composite
 

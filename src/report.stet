@@ -45,7 +45,12 @@ pub fn estimates(epoch: Int, samples: [Sample], names: [Text], cache_ways: WayCo
 
 fn bargain(proposal: Proposal) -> Text {
   ways = proposal.moved.count_ones().with_noun("way", "ways")
-  var saving = "{with_commas(proposal.saving)} cycles"
+  var saving = if proposal.saving == 1 {
+    "1 cycle"
+  } else {
+    "{with_commas(proposal.saving)} cycles"
+  }
+
   if proposal.in_fines != 0 {
     in_stalls = proposal.saving - proposal.in_fines
     saving.add(" ({with_commas(in_stalls)} in stalls, {with_commas(proposal.in_fines)} in fines)")

@@ -65,45 +65,47 @@ pub fn Forecast.losses(self) -> LossCurve {
   losses
 }
 
-// Each set is predicted by itself, since tasks whose data is in different sets don't compete.
 pub fn forecast(tasks: [TaskId], demands: [Demand]) -> Forecast {
   // Without targets, or with no fine, only stalls count.
   claim if every task in tasks { not is_fined(demands[task]) } {
     every fine in result.fines { fine == 0 }
   }
 
-  // Until the end, each item but the first holds only the change from the one before.
-  var stalls = zero_curve, own_stalls = Map<TaskId, Curve>()
-  for task in tasks {
-    if demands[task].target is none { continue }
-    own_stalls.get_or_insert(task, zero_curve)[0] = demands[task].stalls_alone(0)
+  var stalls = zero_curve, fines: LossCurve = [0; max_ways + 1]
+  for sharer, own in own_stalls(tasks, demands) {
+    for ways, edit total in stalls { total += own[ways] }
+    demands[tasks[sharer]].add_fines(own, edit fines)
   }
+
+  Forecast { stalls, fines }
+}
+
+// Returns the stalls of each of these tasks, in a class of each size that they share. Each task's
+// are rounded by themselves, so they don't depend on its partners unless its misses do.
+//
+// Each set is predicted by itself, since tasks whose data is in different sets don't compete.
+fn own_stalls(tasks: [TaskId], demands: [Demand]) -> List<Curve> {
+  // Until the end, each item of a curve but the first holds only the change from the one before.
+  var stalls = List.filled(tasks.size, zero_curve)
+  for sharer, task in tasks { stalls[sharer][0] = demands[task].stalls_alone(0) }
 
   var fillers = List<Filler>()
   for set in 0..demands[tasks[0]].by_set.size {
     fillers.clear()
-    for task in tasks {
-      demand = demands[task]
-      misses = demand.by_set[set][0]
+    for sharer, task in tasks {
+      misses = demands[task].by_set[set][0]
       if misses > 0 {
-        fillers.push(Filler(task, ways: 0, since: 0, misses: misses))
+        fillers.push(Filler(sharer, task, ways: 0, since: 0, misses: misses))
       }
-
-      stalls[0] += misses * demand.penalty
     }
 
-    fill_set(edit fillers, demands, set, (task, parts_needed, saved) => {
-      credit(edit stalls, parts_needed, saved)
-      if edit own_stalls.get(task) is some(own) { credit(edit own, parts_needed, saved) }
+    fill_set(edit fillers, demands, set, (sharer, parts_needed, saved) => {
+      credit(edit stalls[sharer], parts_needed, saved)
     })
   }
 
-  var fines: LossCurve = [0; max_ways + 1]
-  for task in tasks {
-    if own_stalls.get(task) is some(own) { demands[task].add_fines(whole_cycles(own), edit fines) }
-  }
-
-  Forecast { stalls: whole_cycles(stalls), fines }
+  for edit own in stalls { own = whole_cycles(own) }
+  stalls
 }
 
 // Adds up the changes from each size to the next, and rounds down.
@@ -121,11 +123,12 @@ const parts_per_way = 1 << way_bits
 const tick_bits = 56
 
 // A task's progress in filling a set that starts empty. It has had `ways` whole ways since
-// `since`, and is taking the next at the rate of its misses.
-data Filler { task: TaskId, ways: Int, since: Int, misses: Int, next_way_at: Int }
+// `since`, and is taking the next at the rate of its misses. `sharer` is its place in its class.
+data Filler { sharer: Size, task: TaskId, ways: Int, since: Int, misses: Int, next_way_at: Int }
 
-inline fn Filler.new(task: TaskId, ways: Int, since: Int, misses: Int) -> Filler {
-  Filler { task, ways, since, misses, next_way_at: since + (1 << tick_bits) / max(misses, 1) }
+inline fn Filler.new(sharer: Size, task: TaskId, ways: Int, since: Int, misses: Int) -> Filler {
+  next_way_at = since + (1 << tick_bits) / max(misses, 1)
+  Filler { sharer, task, ways, since, misses, next_way_at }
 }
 
 inline fn Filler.parts_at(self, now: Int) -> Int {
@@ -136,8 +139,8 @@ inline fn Filler.parts_at(self, now: Int) -> Int {
 // Sharers don't get the ways that they'd use best. Each takes room as fast as it misses, so a
 // stream takes the most. This follows an empty set as it fills. When a task completes a way, the
 // accesses that needed that way would hit in a class that's as large as everything read so far.
-// `on_hits` gets that task, the size in parts of a way, and the stalls that the hits save.
-fn fill_set(edit fillers: [Filler], demands: [Demand], set: Size, on_hits: fn(TaskId, Int, Int)) {
+// `on_hits` gets that sharer, the size in parts of a way, and the stalls that the hits save.
+fn fill_set(edit fillers: [Filler], demands: [Demand], set: Size, on_hits: fn(Size, Int, Int)) {
   // Once no more misses can be avoided, the rest of the filling changes nothing.
   var avoidable = fillers.sum(filler => filler.misses - demands[filler.task].by_set[set][max_ways])
   for _ in 0..max_ways {
@@ -148,13 +151,13 @@ fn fill_set(edit fillers: [Filler], demands: [Demand], set: Size, on_hits: fn(Ta
 
     demand = demands[filler.task]
     (now, ways) = (filler.next_way_at, filler.ways + 1)
-    fillers[next] = Filler(filler.task, ways, since: now, misses: demand.by_set[set][ways])
+    fillers[next] = Filler(filler.sharer, filler.task, ways, now, demand.by_set[set][ways])
     avoided = filler.misses - fillers[next].misses
     if avoided == 0 { continue }
     avoidable -= avoided
     parts_needed = fillers.sum(each => each.parts_at(now))
     if parts_needed >= (max_ways + 1) * parts_per_way { return }
-    on_hits(filler.task, parts_needed, avoided * demand.penalty)
+    on_hits(filler.sharer, parts_needed, avoided * demand.penalty)
   }
 }
 
