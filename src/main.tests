@@ -1033,3 +1033,78 @@ test "a real saving of 1 cycle counts" with scenarios {
 
     """)
 }
+
+test "the report ends with the tasks that worked unsampled, after any targets" with scenarios {
+  scenario = """
+    seed 2
+    epochs 8
+    task ui
+      target 90
+      work 10
+      loop 2K for 2
+      idle for 1
+      stream for 1
+    task backup
+      idle
+    task render
+      loop 1M
+    task clock
+      minimum 1
+      loop 64
+    """
+
+  expect_report(scenario, """
+    At the start:
+      class  mask                      ways  tasks
+          0  0x000f  ............####     4  clock
+          1  0x00f0  ........####....     4  ui
+          2  0x0f00  ....####........     4  backup
+          3  0xf000  ####............     4  render
+
+    After epoch 1, changed: moving 5 ways saves 10,112,600 cycles and costs 2,048,000.
+      class  mask                      ways  tasks
+          0  0x000f  ............####     4  clock
+          1  0x0070  .........###....     3  ui
+          2  0x0080  ........#.......     1  backup
+          3  0xff00  ########........     8  render
+
+    task    misses shared  misses divided  speed
+    ui               2.3%            2.3%   0.0%
+    backup              -               -      -
+    render           0.9%            2.8%  -8.7%
+    clock            0.0%            0.0%   0.0%
+
+    task  target  reached  epochs met
+    ui       90%   100.0%      6 of 6
+
+    task   epochs unsampled
+    ui               4 of 6
+    clock            8 of 8
+
+    """)
+}
+
+test "a small task that's sampled and an idle one aren't called unsampled" with scenarios {
+  scenario = """
+    seed 2
+    sampled 1024
+    epochs 1
+    task ui
+    work 10
+    loop 2K
+    task backup
+    idle
+    """
+
+  expect_report(scenario, """
+    At the start:
+      class  mask                      ways  tasks
+          0  0x00ff  ........########     8  ui
+          1  0xff00  ########........     8  backup
+
+    task    misses shared  misses divided  speed
+    ui               0.0%            0.0%   0.0%
+    backup              -               -      -
+
+    """)
+}
