@@ -1,5 +1,8 @@
 // These tests run the real main on a simulated machine.
+import random
 import server/scenarios { CommandResult, run_command, start_command }
+import ./machine/plain { pattern_in }
+import ./machine/workload { Generator }
 
 // A way is 1K, so the loop needs six of the eight.
 const two_tasks = """
@@ -1107,4 +1110,66 @@ test "a small task that's sampled and an idle one aren't called unsampled" with 
     backup              -               -      -
 
     """)
+}
+
+// Few sets are sampled, buffers are small, and a task may be too slow to work in every epoch. The
+// names aren't in alphabetical order.
+fn barely_sampled_scenario(seed: Int) -> Text {
+  var rng = random.new(seed)
+  var text = "ways 4\nsets 16\nsampled {1 << rng.below(3)}\ncycles 1000\nrefill 0\n"
+  text.add("epochs {rng.between(1, 6)}\nseed {seed}\n")
+  for task in reverse 0..rng.between(1, 4) {
+    text.add("task t{task}\nwork {[20, 200, 2500][rng.below(3)]}\n")
+    if rng.below(3) == 0 { text.add("target 90\n") }
+    for _ in 0..2 {
+      size = 64 * rng.between(1, 12)
+      phases: List<Text> = ["idle", "stream", "loop {size}", "random {size}"]
+      text.add("{phases[rng.below(phases.size)]} for {rng.between(1, 2)}\n")
+    }
+  }
+
+  text
+}
+
+// Makes each task's accesses on the divided machine again, to see which sets they were in.
+fn unsampled_rows(scenario: Scenario) -> List<Text> {
+  stride = u64(scenario.geometry.sets / scenario.sampled_sets)
+  var simulation = Simulation(scenario), accesses = List<List<Int>>()
+  for _ in 0..scenario.epochs {
+    before = simulation.outcomes
+    _ = simulation.redivide(simulation.run_epoch())
+    accesses.push(List.filled_by(before.size, task => {
+      simulation.outcomes[task].divided.accesses - before[task].divided.accesses
+    }))
+  }
+
+  var rows = List<Text>()
+  for task, name in scenario.names {
+    var generator = Generator(task, scenario.seed), worked = 0, unsampled = 0
+    for epoch, counts in accesses {
+      if counts[task] == 0 { continue }
+      pattern = pattern_in(scenario.workloads[task], epoch) else panic("an idle task ran")
+      lines = List.filled_by(counts[task], _ => generator.next_line(pattern))
+      worked += 1
+      unsampled += Int(lines.all(line => line % stride != 0))
+    }
+
+    if unsampled > 0 { rows.push("{name} {unsampled} of {worked}") }
+  }
+
+  rows
+}
+
+test "a task is in the last table just when it worked through an epoch unsampled" (seed: u16)
+    with scenarios {
+  input = barely_sampled_scenario(seed)
+  rows = unsampled_rows(Scenario.parse(input))
+  options = each("", "--explain")
+  with_tool(() => {
+    result = run_command(options, input: input)
+    expect result.exit_code == 0
+    (_, table) = result.stdout.cut_text("\n\ntask  epochs unsampled\n")
+    expect table.map(text => text.lines().map(line => line.words().list().join(" ")))
+      == if rows.is_empty() { none } else { some(rows) }
+  })
 }
