@@ -34,6 +34,8 @@ either a start or a rule below.
 12. A start counts only in the first division. The manager weighs leaving that division just as it
     weighs leaving any other, and a scenario without starts is run as if there were no such setting.
 13. A change is never made, or said to save cycles, unless some task is predicted to miss less.
+14. A task is in the table of unsampled epochs just when it worked through an epoch unsampled: it
+    made an access on the divided machine, and none of them was in a sampled set.
 
 ## Other rules
 - Before anything is measured, the tasks without a start divide the ways and classes that the starts

@@ -141,6 +141,29 @@ compete by their fines. Beating a target earns only the stalls saved.
 a class, and the first division ignores it. A run that misses one still exits with 0. A task may
 have both.
 
+## A task that isn't seen
+
+The manager takes a task that touches no sampled set to have no misses, so it may put it in with any
+other. Here `ui` is put in one way with a very fast stream:
+
+    $ printf 'seed 2\ntask ui\nwork 10\nloop 2K\ntask convert\nwork 1\npenalty 0\nstream\ntask render\nloop 1920K\n' | tmp/main
+    …
+    task     misses shared  misses divided    speed
+    ui                0.0%           47.5%   -90.5%
+    convert         100.0%          100.0%     0.0%
+    render          100.0%            1.1%  +468.9%
+
+    task  epochs unsampled
+    ui            40 of 40
+
+That last table lists each task that had an unsampled epoch, and is left out if there's none. An
+epoch is counted if the task made an access on the divided machine, and is unsampled if none of those
+was in a sampled set. The run still exits with 0.
+
+**If a task is listed, raise `sampled` or give it a `minimum`.** With `sampled 1024`, `ui` is seen
+and loses nothing. A `minimum` keeps it in ways of its own even if it's never seen. A `target`
+doesn't help, since no misses are predicted for it.
+
 ## How it decides
 
 The manager is in src/kernel/, and the simulated hardware in src/machine/. After each epoch:
@@ -165,8 +188,8 @@ These are its limits:
 - A refill is paid once, and a saving is counted over `horizon` epochs. A change that would take
   longer to pay isn't made, and one may be made for a workload that doesn't last that long.
 - A task that touches no sampled set is taken to have no misses, so it may be put in with any other,
-  even when classes are left over. A `loop 2K` beside a very fast stream can lose 75% of its speed.
-  A `minimum` protects it, and sampling more sets makes it likelier to be seen.
+  even when classes are left over, and can lose nearly all of its speed. "A task that isn't seen"
+  says how to tell, and what to do.
 - A change that undoes a recent one isn't held back, and a task's speed changes the next prediction.
   About 1 in 100 random steady workloads never settle, and the worst change in most epochs.
 

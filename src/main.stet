@@ -40,6 +40,7 @@ fn run(scenario: Scenario, explains: Bool) uses Stdout {
 
   io.write_stdout(report.speeds(simulation.outcomes, names))
   io.write_stdout(report.targets(simulation.outcomes, names))
+  io.write_stdout(report.unsampled(simulation.outcomes, names))
 }
 
 fn complain(exit_code: u8, message: Str) -> u8 {

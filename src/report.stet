@@ -131,6 +131,17 @@ pub fn targets(outcomes: [Outcome], names: [Text]) -> Text {
   if rows.size == 1 { "" } else { "\n{format_table(rows, [:left, :right, :right, :right])}" }
 }
 
+// This is empty if every task was sampled in each epoch that it worked in.
+pub fn unsampled(outcomes: [Outcome], names: [Text]) -> Text {
+  var rows: List<List<Text>> = [["task", "epochs unsampled"]]
+  for task, outcome in outcomes {
+    if outcome.epochs_unsampled == 0 { continue }
+    rows.push([names[task], "{outcome.epochs_unsampled} of {outcome.epochs_worked}"])
+  }
+
+  if rows.size == 1 { "" } else { "\n{format_table(rows, [:left, :right])}" }
+}
+
 // This is empty if no target was missed in the epoch that has just ended.
 pub fn missed_targets(epoch: Int, outcomes: [Outcome], names: [Text]) -> Text {
   var missed = List<Text>()

@@ -12,11 +12,14 @@ import ./machine/machine { Counters, Machine, changes_hands }
 import ./machine/workload { owner_of }
 import ./scenario { Scenario }
 
-// What a task has done so far on each machine. A target is judged on the divided one.
+// What a task has done so far on each machine. A target is judged on the divided one, and
+// that's where its epochs are counted: those with an access, and those with none in a sampled set.
 pub data Outcome {
   shared: Counters = Counters {},
   divided: Counters = Counters {},
   attainment: Attainment? = none,
+  epochs_worked: Int = 0,
+  epochs_unsampled: Int = 0,
 }
 
 pub type Simulation {
@@ -93,6 +96,14 @@ pub fn Simulation.run_epoch(edit self) -> List<Sample> {
     sample.accesses == @outcomes[task].divided.accesses - (old @outcomes)[task].divided.accesses
   }
 
+  // An epoch is unsampled just when the task worked and its monitor saw none of it.
+  claim every task, sample in result {
+    (now, before) = (@outcomes[task], (old @outcomes)[task])
+    now.epochs_worked == before.epochs_worked + Int(sample.accesses > 0)
+      and now.epochs_unsampled
+        == before.epochs_unsampled + Int(sample.accesses > 0 and sample.seen == 0)
+  }
+
   claim @manager == old @manager
 
   (shared, divided) = parallel.both_complete(
@@ -107,6 +118,11 @@ pub fn Simulation.run_epoch(edit self) -> List<Sample> {
     sample = @monitors[task].take_sample(divided[task].accesses)
     if edit outcome.attainment is some(attainment) {
       attainment.add_epoch(divided[task], sample.misses()[@manager.division.terms.ways])
+    }
+
+    if sample.accesses > 0 {
+      outcome.epochs_worked += 1
+      if sample.seen == 0 { outcome.epochs_unsampled += 1 }
     }
 
     samples.push(sample)
