@@ -97,3 +97,21 @@ check_divisions 32 1024
 sed -n 3p out | grep -q ' 0x00000001 .* s1$'
 sed -n 33p out | grep -q ' 0x40000000 .* s31$'
 grep -q changed out
+
+# A run of one epoch makes no decision, so it shows how fast this computer is. At the speed that
+# README.md gives, five epochs take less than 20 times as long.
+equal_loops() {
+  printf 'ways 32\nclasses 32\nepochs %s\n' "$1"
+  for i in $(seq 1 1024); do printf 'task t%s\n%s\nloop 1M\n' "$i" "$2"; done
+}
+
+for target in '' 'target 90'; do
+  echo "the most tasks, all equal${target:+, with $target}"
+  began=$(date +%s%N)
+  equal_loops 1 "$target" | "$PROGRAM" > out
+  seconds=$((1 + 20 * ($(date +%s%N) - began) / 1000000000))
+  equal_loops 5 "$target" | timeout "$seconds" "$PROGRAM" > out ||
+    { echo "it failed, or took more than $seconds seconds"; exit 1; }
+  check_divisions 32 1024
+  grep -q changed out
+done
