@@ -125,3 +125,103 @@ test "the tasks' own stalls add up to their class's, which no target changes" (s
   alone = tasks.sum(task => forecast([task], without).stalls[32])
   for ways in 0..=32 { expect plain.stalls[ways] == alone + Int(fined.fines[ways]) }
 }
+
+// A task's misses in one set, and the tick at which it completes each way. One that stops missing
+// completes no more.
+type PlainFilling { misses: Curve, completed_at: List<Int> }
+
+fn PlainFilling.new(misses: Curve) -> PlainFilling {
+  var completed_at: List<Int> = [0]
+  for ways in 0..32 {
+    if misses[ways] > 0 {
+      completed_at.push(completed_at[ways] + (1 << 56) / misses[ways])
+    }
+  }
+
+  PlainFilling { misses, completed_at }
+}
+
+// Returns what the task has read by then, in 65,536ths of a way. It's exact up to 33 ways.
+fn PlainFilling.read_by(self, now: Int) -> i128 {
+  ways = @completed_at.partition_point(tick => tick <= now) - 1
+  ways * 65_536 + (i128(now - @completed_at[ways]) * @misses[ways] + (1 << 39)) / (1 << 40)
+}
+
+// Follows one task through every set, and takes no short cuts.
+fn plain_stalls(task: TaskId, fillings_by_set: [List<PlainFilling>], penalty: Penalty) -> Curve {
+  var parts = zero_curve
+  for fillings in fillings_by_set {
+    own = fillings[task]
+    for edit total in parts { total += own.misses[0] * penalty }
+    for way in 1..own.completed_at.size {
+      saved = (own.misses[way - 1] - own.misses[way]) * penalty
+      if saved == 0 { continue }
+      needed = fillings.sum(filling => filling.read_by(own.completed_at[way]))
+      for ways, edit total in parts {
+        lacking = (needed - ways * 65_536).clamp(0, 65_536)
+        total -= saved - Int(saved * lacking / 65_536)
+      }
+    }
+  }
+
+  curve_of(ways => parts[ways] / 256)
+}
+
+fn plain_forecast(demands: [Demand]) -> Forecast {
+  fillings_by_set = List.filled_by(demands[0].by_set.size, set => {
+    demands.map(demand => PlainFilling(demand.by_set[set]))
+  })
+
+  var total = Forecast { stalls: zero_curve, fines: [0; 33] }
+  for task, demand in demands {
+    alone = demand.by_set.sum(misses => misses[32]) * demand.penalty / 256
+    for ways, stalls in plain_stalls(task, fillings_by_set, demand.penalty) {
+      total.stalls[ways] += stalls
+      target = demand.target else continue
+      work = demand.accesses * target.work / 256
+      allowed = (work + alone) * 100 / target.percent
+      total.fines[ways] += Loss(max(work + stalls - allowed, 0) * target.fine)
+    }
+  }
+
+  total
+}
+
+// Most of the tasks are nearly equal, and there may be too few of them to fill a set, just enough
+// or far too many. The others differ in speed and size. Some touch only a few of the sets.
+fn random_crowd(edit rng: random.Rng) -> List<Demand> {
+  (usual_size, spread) = (rng.between(1, 9), [1, 20, 300][rng.below(3)])
+  count = [rng.between(1, 4), 32 / usual_size + rng.below(3), 70 / usual_size][rng.below(3)]
+  List.filled_by(count, _ => {
+    target = Target { percent: rng.between(50, 100), work: rng.between(1, 50), fine: 3 }
+    var demand = Demand(rng.below(300), if rng.below(2) == 0 { target } else { none })
+    is_usual = rng.below(12) > 0
+    (size, speed) = if is_usual { (usual_size, 500) } else { (rng.between(1, 34), rng.below(9000)) }
+    for _ in 0..2 {
+      misses_by_set = List.filled_by(3, _ => {
+        loops = cliff(speed + rng.below(spread), size)
+        (stream, slope) = if is_usual { (0, 0) } else { (rng.below(2) * 90, rng.below(3)) }
+        is_touched = is_usual or rng.below(3) > 0
+        curve_of(ways => Int(is_touched) * (loops[ways] + stream + slope * (32 - ways)))
+      })
+
+      demand.learn(Sample { misses_by_set, seen: 3, accesses: 7 })
+    }
+
+    demand
+  })
+}
+
+test "a forecast is exactly a plain one's, however crowded the class" (seed: u16) {
+  var rng = random.new(seed)
+  demands = random_crowd(edit rng)
+  expect forecast(List.filled_by(demands.size, task => task), demands) == plain_forecast(demands)
+}
+
+// Their first hits come when 32.5 ways have been read, or 33.
+test "half of the hits count in a set that's overfilled by half a way" {
+  loops = List.filled(32, looping(1000, fits_in: 1))
+  all: List<TaskId> = List.filled_by(33, task => task)
+  (stream, stalls) = each((500, 500 + 16_000), (1000, 1000 + 32_000))
+  expect shared_stalls(all, loops + [streaming(stream)])[32] == stalls
+}
