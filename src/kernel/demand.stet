@@ -18,6 +18,10 @@ pub type Demand {
   pub readonly target: Target?,
   accesses: Int = 0,
   by_set: List<Curve> = [],
+
+  // These two sum up `by_set`, since a decision may read them millions of times.
+  misses: Curve = zero_curve,
+  onsets: List<Onset> = [],
 }
 
 pub fn Demand.new(penalty: Penalty, target: Target? = none) -> Demand { Demand { penalty, target } }
@@ -29,28 +33,31 @@ pub fn Demand.learn(edit self, latest: Sample) {
   @accesses = (@accesses + latest.accesses * parts_per_miss) / 2
   weight = if latest.seen == 0 { 0 } else { latest.accesses * parts_per_miss / latest.seen }
   @by_set.grow_to(latest.misses_by_set.size, zero_curve)
+  @misses = zero_curve
+  @onsets.clear()
   for set, edit curve in @by_set {
     for ways in 0..=max_ways {
       curve[ways] = (curve[ways] + latest.misses_by_set[set][ways] * weight) / 2
+      @misses[ways] += curve[ways]
     }
+
+    @onsets.push(Onset(curve))
   }
 }
 
 spec fn is_fined(demand: Demand) -> Bool { demand.target is some(target) and target.fine > 0 }
 
 // Returns the task's stalls in a class of its own, in fractions of a cycle.
-fn Demand.stalls_alone(self, ways: Int) -> Int { @by_set.sum(misses => misses[ways]) * @penalty }
+fn Demand.stalls_alone(self, ways: Int) -> Int { @misses[ways] * @penalty }
 
-// Adds the task's fine at each size, given its own stalls there.
-fn Demand.add_fines(self, stalls: Curve, edit fines: LossCurve) {
-  claim is_fined(self) or fines == old fines
+// Returns the task's fine, given its own stalls in whole cycles.
+inline fn Demand.fine(self, stalls: Int) -> Loss {
+  claim is_fined(self) or result == 0
 
-  target = @target else return
+  target = @target else return 0
   work = @accesses * target.work / parts_per_miss
   time_alone = work + @stalls_alone(max_ways) / parts_per_miss
-  for ways, edit fine in fines {
-    fine += Loss(target.overrun(work + stalls[ways], time_alone) * target.fine)
-  }
+  Loss(target.overrun(work + stalls, time_alone) * target.fine)
 }
 
 // The cycles that some tasks would lose to misses, and be fined, in a shared class of each size.
@@ -71,29 +78,47 @@ pub fn forecast(tasks: [TaskId], demands: [Demand]) -> Forecast {
     every fine in result.fines { fine == 0 }
   }
 
+  sets = sets_with_hits(tasks, demands)
+  if sets.is_empty() { return without_hits(tasks, demands) }
+
   var stalls = zero_curve, fines: LossCurve = [0; max_ways + 1]
-  for sharer, own in own_stalls(tasks, demands) {
+  for sharer, own in own_stalls(tasks, demands, sets) {
+    demand = demands[tasks[sharer]]
     for ways, edit total in stalls { total += own[ways] }
-    demands[tasks[sharer]].add_fines(own, edit fines)
+    if demand.target is none { continue }
+    for ways, edit total in fines { total += demand.fine(own[ways]) }
   }
 
   Forecast { stalls, fines }
 }
 
+// Tasks that miss every time lose the same at every size.
+fn without_hits(tasks: [TaskId], demands: [Demand]) -> Forecast {
+  var stalls = 0, fines: Loss = 0
+  for task in tasks {
+    own = demands[task].stalls_alone(0) / parts_per_miss
+    stalls += own
+    fines += demands[task].fine(own)
+  }
+
+  Forecast { stalls: [stalls; max_ways + 1], fines: [fines; max_ways + 1] }
+}
+
 // Returns the stalls of each of these tasks, in a class of each size that they share. Each task's
 // are rounded by themselves, so they don't depend on its partners unless its misses do.
 //
-// Each set is predicted by itself, since tasks whose data is in different sets don't compete.
-fn own_stalls(tasks: [TaskId], demands: [Demand]) -> List<Curve> {
+// Each set is predicted by itself, since tasks whose data is in different sets don't compete. Only
+// `sets` can have any hits.
+fn own_stalls(tasks: [TaskId], demands: [Demand], sets: [Size]) -> List<Curve> {
   // Until the end, each item of a curve but the first holds only the change from the one before.
   var stalls = List.filled(tasks.size, zero_curve)
   for sharer, task in tasks { stalls[sharer][0] = demands[task].stalls_alone(0) }
 
   var fillers = List<Filler>()
-  for set in 0..demands[tasks[0]].by_set.size {
+  for set in sets {
     fillers.clear()
     for sharer, task in tasks {
-      misses = demands[task].by_set[set][0]
+      misses = demands[task].onsets[set].misses
       if misses > 0 {
         fillers.push(Filler(sharer, task, ways: 0, since: 0, misses: misses))
       }
@@ -122,13 +147,47 @@ const parts_per_way = 1 << way_bits
 // At one part of a miss in each epoch, a way takes 2^56 ticks to fill. Only ratios of times matter.
 const tick_bits = 56
 
+inline fn ticks_per_way(misses: Int) -> Int { (1 << tick_bits) / max(misses, 1) }
+
+// How an empty set begins to fill: at the rate of these misses, until the tick of the first hit.
+data Onset { misses: Int, first_hit_at: Int }
+
+fn Onset.new(curve: Curve) -> Onset {
+  misses = curve[0]
+  ways = curve.find_where(fewer => fewer < misses)
+    else return Onset { misses, first_hit_at: Int.max_value() }
+  Onset { misses, first_hit_at: ways * ticks_per_way(misses) }
+}
+
+// Leaves out the sets that these tasks would overfill before any of them hit. A class of hundreds
+// usually overfills them all, and this finds that out far sooner than filling them would.
+fn sets_with_hits(tasks: [TaskId], demands: [Demand]) -> List<Size> {
+  var together = copy demands[tasks[0]].onsets
+  for task in tasks[1..] {
+    onsets = demands[task].onsets
+    for set, edit onset in together {
+      onset.misses += onsets[set].misses
+      onset.first_hit_at = min(onset.first_hit_at, onsets[set].first_hit_at)
+    }
+  }
+
+  // `fill_set` stops at one way beyond the largest cache. The second way is far more than its
+  // rounding can come to, which is half a part for each task.
+  overfilled = (max_ways + 2) << tick_bits
+  var sets = List<Size>()
+  for set, onset in together {
+    if onset.misses > 0 and i128(onset.misses) * onset.first_hit_at < overfilled { sets.push(set) }
+  }
+
+  sets
+}
+
 // A task's progress in filling a set that starts empty. It has had `ways` whole ways since
 // `since`, and is taking the next at the rate of its misses. `sharer` is its place in its class.
 data Filler { sharer: Size, task: TaskId, ways: Int, since: Int, misses: Int, next_way_at: Int }
 
 inline fn Filler.new(sharer: Size, task: TaskId, ways: Int, since: Int, misses: Int) -> Filler {
-  next_way_at = since + (1 << tick_bits) / max(misses, 1)
-  Filler { sharer, task, ways, since, misses, next_way_at }
+  Filler { sharer, task, ways, since, misses, next_way_at: since + ticks_per_way(misses) }
 }
 
 inline fn Filler.parts_at(self, now: Int) -> Int {
