@@ -1,6 +1,7 @@
 // Decides which tasks would share a class, for each number of classes.
 part proofs/grouping
 
+import parallel
 import ./curve { LossCurve }
 import ./demand { Demand, forecast }
 import ./division { Division }
@@ -212,12 +213,14 @@ fn Pool.add(edit self, take group: Group, demands: [Demand]) {
   claim @groups.size < 2 or not @mergers.is_empty()
 
   prove times_in(@groups, group.tasks[0]) == 0
-  for other in @groups {
+
+  // With many tasks, these forecasts are most of a decision's work.
+  @mergers.append(parallel.map(@groups, other => {
     merged = Group(tasks_of_both(other, group), demands)
     harm = harm_of_sharing(other.losses, group.losses, merged.losses, @ways)
     pair = [other.tasks[0], group.tasks[0]]
-    @mergers.push(Merger { pair, size: merged.tasks.size, losses: merged.losses, harm })
-  }
+    Merger { pair, size: merged.tasks.size, losses: merged.losses, harm }
+  }))
 
   @groups.push(group)
 }
