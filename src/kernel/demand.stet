@@ -51,7 +51,7 @@ spec fn is_fined(demand: Demand) -> Bool { demand.target is some(target) and tar
 fn Demand.stalls_alone(self, ways: Int) -> Int { @misses[ways] * @penalty }
 
 // Returns the task's fine, given its own stalls in whole cycles.
-inline fn Demand.fine(self, stalls: Int) -> Loss {
+pub inline fn Demand.fine(self, stalls: Int) -> Loss {
   claim is_fined(self) or result == 0
 
   target = @target else return 0
@@ -82,7 +82,7 @@ pub fn forecast(tasks: [TaskId], demands: [Demand]) -> Forecast {
   if sets.is_empty() { return without_hits(tasks, demands) }
 
   var stalls = zero_curve, fines: LossCurve = [0; max_ways + 1]
-  for sharer, own in own_stalls(tasks, demands, sets) {
+  for sharer, own in stalls_after_hits(tasks, demands, sets) {
     demand = demands[tasks[sharer]]
     for ways, edit total in stalls { total += own[ways] }
     if demand.target is none { continue }
@@ -106,10 +106,13 @@ fn without_hits(tasks: [TaskId], demands: [Demand]) -> Forecast {
 
 // Returns the stalls of each of these tasks, in a class of each size that they share. Each task's
 // are rounded by themselves, so they don't depend on its partners unless its misses do.
-//
+pub fn own_stalls(tasks: [TaskId], demands: [Demand]) -> List<Curve> {
+  stalls_after_hits(tasks, demands, sets_with_hits(tasks, demands))
+}
+
 // Each set is predicted by itself, since tasks whose data is in different sets don't compete. Only
 // `sets` can have any hits.
-fn own_stalls(tasks: [TaskId], demands: [Demand], sets: [Size]) -> List<Curve> {
+fn stalls_after_hits(tasks: [TaskId], demands: [Demand], sets: [Size]) -> List<Curve> {
   // Until the end, each item of a curve but the first holds only the change from the one before.
   var stalls = List.filled(tasks.size, zero_curve)
   for sharer, task in tasks { stalls[sharer][0] = demands[task].stalls_alone(0) }

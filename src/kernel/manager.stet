@@ -1,7 +1,7 @@
 // The resource manager. After each epoch it looks for a better division, and changes to it only if
 // that pays for refilling the ways that move.
 import ./curve { Loss }
-import ./demand { Demand, Penalty, forecast }
+import ./demand { Demand, Penalty, own_stalls }
 import ./division { Division }
 import ./grouping { Group, groupings, is_grouping, partings, present_groups }
 import ./layout { fewest_cycles, lay_out }
@@ -50,6 +50,9 @@ pub fn Manager.end_epoch(edit self, samples: [Sample]) -> Decision {
         * @tariff.horizon
       > (old @division).moved_ways(@division).count_ones() * @tariff.refill
 
+  // Nor does it change unless some task is predicted to lose less to misses.
+  claim @division == old @division or helps_a_task(old @division, @division, @demands)
+
   // The decision says what happened, and the best proposal is taken whenever it pays.
   claim match result {
     :changed(best) => @division == best.division
@@ -91,6 +94,7 @@ pub fn Manager.end_epoch(edit self, samples: [Sample]) -> Decision {
 // costs. Of those that would save cycles, this returns the one that comes closest to paying.
 pub fn Manager.unpaid_change(self) -> Proposal? {
   claim if result is some(change) { is_priced(change, self) and change.saving > 0 }
+  claim if result is some(change) { helps_a_task(@division, change.division, @demands) }
 
   present = @present()
   var best: Proposal? = none
@@ -152,7 +156,8 @@ fn Manager.resizing(self) -> Proposal {
 
 // Most groupings couldn't pay in any order. For those it proposes no change, without a search.
 fn Manager.propose(self, groups: [Group], present: Prediction) -> Proposal {
-  proved require is_grouping(@division.terms, groups) and present == predict(@division, @demands)
+  proved require is_grouping(@division.terms, groups)
+  proved require predict(@division, @demands) returns _ and present == predict(@division, @demands)
   claim is_priced(result, self)
 
   if @gain_limit(groups, present, @tariff) <= 0 {
@@ -170,13 +175,15 @@ fn Manager.gain_limit(self, groups: [Group], present: Prediction, tariff: Tariff
 }
 
 fn Manager.price(self, take division: Division, present: Prediction) -> Proposal {
-  proved require division.terms == @division.terms and present == predict(@division, @demands)
+  proved require division.terms == @division.terms
+  proved require predict(@division, @demands) returns _ and present == predict(@division, @demands)
   claim is_priced(result, self)
 
   moved = @division.moved_ways(division)
   next = predict(division, @demands)
   saving = (present.loss() - next.loss()) * @tariff.horizon
   in_fines = (i128(present.fines) - next.fines) * @tariff.horizon
+  proof if saving > 0 { saving_helps(@division, division, @demands) }
   Proposal { division, moved, saving, in_fines, cost: moved.count_ones() * @tariff.refill }
 }
 
@@ -194,6 +201,28 @@ spec fn is_priced(proposal: Proposal, manager: Manager) -> Bool {
     and proposal.saving - proposal.in_fines
       == (before.stalls - after.stalls) * manager.tariff.horizon
     and proposal.cost == proposal.moved.count_ones() * manager.tariff.refill
+    and (proposal.saving <= 0 or helps_a_task(manager.division, proposal.division, manager.demands))
+}
+
+spec fn helps_a_task(before: Division, after: Division, demands: [Demand]) -> Bool {
+  any task in 0..demands.size {
+    stalls_by_task(after, demands)[task] < stalls_by_task(before, demands)[task]
+  }
+}
+
+// A task's fine falls only if its stalls do, so every saving begins with some task's stalls.
+proof fn saving_helps(before: Division, after: Division, demands: [Demand]) {
+  require predict(before, demands) returns _, predict(after, demands) returns _
+  require predict(after, demands).loss() < predict(before, demands).loss()
+  claim helps_a_task(before, after, demands)
+
+  if helps_a_task(before, after, demands) { return }
+  (had, gets) = (stalls_by_task(before, demands), stalls_by_task(after, demands))
+  (paid, pays) = (fines_by_task(had, demands), fines_by_task(gets, demands))
+  prove every task in 0..demands.size { had[task] <= gets[task] }
+  prove every task in 0..demands.size { paid[task] <= pays[task] }
+  prove had.sum() <= gets.sum()
+  prove paid.sum() <= pays.sum()
 }
 
 // The cycles that all the tasks would lose to misses in one epoch, and be fined for it.
@@ -202,12 +231,25 @@ data Prediction { stalls: Int, fines: Loss }
 fn Prediction.loss(self) -> i128 { i128(@stalls) + @fines }
 
 fn predict(division: Division, demands: [Demand]) -> Prediction {
-  var total = Prediction { stalls: 0, fines: 0 }
+  stalls = stalls_by_task(division, demands)
+  Prediction { stalls: stalls.sum(), fines: fines_by_task(stalls, demands).sum() }
+}
+
+fn fines_by_task(stalls: [Int], demands: [Demand]) -> List<Loss> {
+  claim result.size == stalls.size
+  claim every task, fine in result { fine == demands[task].fine(stalls[task]) }
+
+  List.filled_by(stalls.size, task => demands[task].fine(stalls[task]))
+}
+
+fn stalls_by_task(division: Division, demands: [Demand]) -> List<Int> {
+  claim result.size == demands.size
+
+  var stalls = List.filled(demands.size, 0)
   for class, tasks in division.members() {
-    (at_each_size, ways) = (forecast(tasks, demands), division.masks[class].count_ones())
-    total.stalls += at_each_size.stalls[ways]
-    total.fines += at_each_size.fines[ways]
+    ways = division.masks[class].count_ones()
+    for sharer, own in own_stalls(tasks, demands) { stalls[tasks[sharer]] = own[ways] }
   }
 
-  total
+  stalls
 }

@@ -1,5 +1,6 @@
 import random
 import ./curve { Curve, curve_of }
+import ./demand { forecast }
 import ./opening { Start, even_division, first_division }
 import ./samples { all_sizes, classes_of, cliff, flat, full_sample }
 import ./target { Fine }
