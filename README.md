@@ -193,10 +193,22 @@ These are its limits:
 - A change that undoes a recent one isn't held back, and a task's speed changes the next prediction.
   About 1 in 100 random steady workloads never settle, and the worst change in most epochs.
 
-Two tasks run at about 150 million accesses a second. With 1,024 tasks in 32 classes, an epoch takes
-about 3 seconds. Sampling 1,024 sets as well makes that 3 minutes and 1 GB. With 16 or more
-classes in 32 ways, a decision that ends in a change can take from 50 ms to about half a second.
-A target on each of 1,024 tasks adds up to about a second to an epoch with the usual sampling.
+## How long it takes
+
+Two tasks run at about 150 million accesses a second. With 16 or more classes in 32 ways, a decision
+that ends in a change can take from 50 ms to about half a second. These are the seconds that an epoch
+and its decision took for 1,024 tasks in 32 ways and classes, on four cores:
+
+| The tasks | Usual sampling | `sampled 1024` |
+|-|-|-|
+| each `loop 1M` | 1.0 | 14 |
+| each `loop 1M`, with `target 90` | 1.0 | 15 |
+| streams, loops, random and skewed reads of up to 256K | 1.6 | 27 |
+| each `skewed 1M` | 1.9 | 42 |
+
+With the usual sampling, the slowest equal tasks that were tried took 2.5 seconds, since tiny
+buffers hit, and so make more accesses. Targets added up to 0.2 seconds, and `--explain` up to 0.5.
+One core takes two or three times as long. `sampled 1024` needs 1.2 GB.
 
 ## What's proved
 
@@ -240,8 +252,8 @@ Three things that these rules depend on are only tested:
 - **The command around them,** which reads the scenario, asks for a decision after each epoch and
   prints the report.
 
-The proofs trust Stet's libraries, and assume that running the two machines on separate threads
-gives the same result as running one after the other.
+The proofs trust Stet's libraries, and assume that running the two machines, or several forecasts,
+on separate threads gives the same result as running one after the other.
 
 The compiler also checks that a run uses nothing but its scenario and standard output, so no clock
 or outside randomness can change the report.
@@ -262,6 +274,10 @@ or outside randomness can change the report.
   That's tried on up to five tasks and eleven ways, as are the order of classes that part and what
   `--explain` says of a kept division. Each is tried with targets and without, and from starts and
   from an even spread.
+- A forecast for a shared class is exactly what a plain model gives, which takes no short cuts.
+  That's tried on up to 70 tasks.
+- 1,024 equal tasks take no more than 3 seconds an epoch, or 4 with targets. slow/equal.sh tries
+  twelve kinds, and test/large.sh times the loops against an epoch with no decision.
 - Predicted fines follow the rule above for tasks that don't share. In a shared class, the tasks'
   own stalls add up to the class's.
 - No sizes that are as good for every class would move fewer ways, in the order that's chosen or
