@@ -1,12 +1,7 @@
 # Notes
 
 ## Open questions
-The ticket for `start` doesn't cover these two cases. Each is refused, since any run would break
-either a start or a rule below.
-- **Should a start below the task's own minimum be allowed?** It would break rule 4, and raising it
-  to the minimum would break rule 11.
-- **If every task has a start and ways are left over, who should get them?** Leaving them unused
-  would break rule 2 or 3, and giving them to a task would break rule 11.
+None.
 
 ## What must always hold
 1. Every class holds one unbroken run of ways, and never an empty one.

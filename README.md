@@ -71,8 +71,9 @@ without `for` lasts to the end of the run.
 ## Starting from your own division
 
 A run usually begins from an even spread. With `start`, it shows whether the manager would leave
-your own division alone, or what moving away from it would cost. This render is two ways short, and
-with `start 12` nothing would change:
+your own division alone, or what it predicts that moving away would save and cost. Being left alone
+doesn't make a division a good one, as the limits below say. This render is two ways short, and with
+`start 12` nothing would change:
 
     $ printf 'task render\nstart 10\nloop 1536K\ntask convert\nwork 20\npenalty 20\nstream\n' | tmp/main
     At the start:
@@ -191,7 +192,21 @@ These are its limits:
   even when classes are left over, and can lose nearly all of its speed. "A task that isn't seen"
   says how to tell, and what to do.
 - A change that undoes a recent one isn't held back, and a task's speed changes the next prediction.
-  About 1 in 100 random steady workloads never settle, and the worst change in most epochs.
+  At the usual `cycles`, about 1 in 100 random steady workloads never settle, and the worst change in
+  most epochs.
+- Short epochs unsettle far more: about 1 in 6 kept changing at `cycles 100000` and `horizon 400`,
+  and in one of them a task lost 73%. Sampling more sets helps, and `sampled 1024` settled that one.
+- A target can keep two steady tasks joining and parting, to the good of neither: one pair changed
+  24 times in 40 epochs, missed the target and cost the other task 64%. A `minimum` on either settles
+  it, but protects its task only if it's large enough for that task's data.
+- Tasks that take turns can all lose, since the ways go to the one that has just worked. Two loops
+  that alternate in every epoch each lose 67%, where `classes 1` costs them nothing.
+- A prediction keeps each task's accesses fixed, so it favors whoever is fast now, and may count more
+  cycles than there are. So a start that's left alone may still be a poor one: run other starts too,
+  and compare the speeds.
+- A promised task's run may be moved and emptied again and again for the others' sake, which cost one
+  32% though its data fit in its minimum. Starting it at an end of the cache helps, so give it a
+  `start` and list it first.
 
 ## How long it takes
 
@@ -226,6 +241,12 @@ One core takes two or three times as long. `sampled 1024` needs 1.2 GB.
 - **A change has to pay, by the manager's prediction.** The division changes only when the predicted
   fall in stalls and fines over the horizon exceeds the stated cost of the ways that move. Those are
   exactly the ways that some task gains or loses.
+- **A change is never made, or said to save cycles, unless some task is predicted to stall less.**
+  That a task's predicted stalls are its own predicted misses times its penalty, rounded down, is
+  only tested.
+- **An epoch counts as unsampled just when the task made an access on the divided machine and its
+  sample says that none was seen.** That the sample counts just the accesses in the sampled sets, and
+  that the table lists just the tasks with such an epoch, are only tested.
 - **A change empties exactly the ways that were priced,** and keeping the division empties none.
 - **The manager takes the best of its proposals,** after their refills, whenever that one pays. It
   considers a grouping of the tasks for every possible number of classes.
@@ -282,6 +303,10 @@ or outside randomness can change the report.
   own stalls add up to the class's.
 - No sizes that are as good for every class would move fewer ways, in the order that's chosen or
   with any one class put elsewhere. That's tried on up to five classes and eleven ways.
+- A saving in stalls is the sum of the tasks' own, and tasks that miss as much at every size are
+  never moved. That's tried on up to five tasks, with targets and without.
+- The table of unsampled tasks agrees with the sets that their accesses fell in, on small random
+  scenarios.
 - Beside promises, the other tasks are grouped as in a cache of just the ways that are left.
 - The choice of partners and order, the generated accesses, the reading of scenarios and the
   printed report.

@@ -127,3 +127,8 @@ README.md or NOTES.md allows each of these too, but they could hurt a user.
 - Names that are wide, combining or the same as keywords, a scenario that comes slowly through a
   named pipe, one that's overwritten during its run, a report appended to its own scenario, and a
   closed standard input.
+
+## 2027-01-09, what came of both reviews
+
+Both bugs are fixed. The report now names a task that isn't sampled (question 2), and README.md's
+limits give questions 1 and 7 to 10. The owner settled the other questions as built.
