@@ -158,8 +158,8 @@ other. Here `ui` is put in one way with a very fast stream:
     ui            40 of 40
 
 That last table lists each task that had an unsampled epoch, and is left out if there's none. An
-epoch is counted if the task made an access on the divided machine, and is unsampled if none of those
-was in a sampled set. The run still exits with 0.
+epoch is counted if the task made an access on the divided machine, and is unsampled if none of
+those was in a sampled set. The run still exits with 0.
 
 **If a task is listed, raise `sampled` or give it a `minimum`.** With `sampled 1024`, `ui` is seen
 and loses nothing. A `minimum` keeps it in ways of its own even if it's never seen. A `target`
@@ -192,27 +192,27 @@ These are its limits:
   even when classes are left over, and can lose nearly all of its speed. "A task that isn't seen"
   says how to tell, and what to do.
 - A change that undoes a recent one isn't held back, and a task's speed changes the next prediction.
-  At the usual `cycles`, about 1 in 100 random steady workloads never settle, and the worst change in
-  most epochs.
+  At the usual `cycles`, about 1 in 100 random steady workloads never settle, and the worst change
+  in most epochs.
 - Short epochs unsettle far more: about 1 in 6 kept changing at `cycles 100000` and `horizon 400`,
   and in one of them a task lost 73%. Sampling more sets helps, and `sampled 1024` settled that one.
 - A target can keep two steady tasks joining and parting, to the good of neither: one pair changed
-  24 times in 40 epochs, missed the target and cost the other task 64%. A `minimum` on either settles
-  it, but protects its task only if it's large enough for that task's data.
+  24 times in 40 epochs, missed the target and cost the other task 64%. A `minimum` on either
+  settles it, but protects its task only if it's large enough for that task's data.
 - Tasks that take turns can all lose, since the ways go to the one that has just worked. Two loops
   that alternate in every epoch each lose 67%, where `classes 1` costs them nothing.
-- A prediction keeps each task's accesses fixed, so it favors whoever is fast now, and may count more
-  cycles than there are. So a start that's left alone may still be a poor one: run other starts too,
-  and compare the speeds.
-- A promised task's run may be moved and emptied again and again for the others' sake, which cost one
-  32% though its data fit in its minimum. Starting it at an end of the cache helps, so give it a
+- A prediction keeps each task's accesses fixed, so it favors whoever is fast now, and may count
+  more cycles than there are. So a start that's left alone may still be a poor one: run other starts
+  too, and compare the speeds.
+- A promised task's run may be moved and emptied again and again for the others' sake, which cost
+  one 32% though its data fit in its minimum. Starting it at an end of the cache helps, so give it a
   `start` and list it first.
 
 ## How long it takes
 
 Two tasks run at about 150 million accesses a second. With 16 or more classes in 32 ways, a decision
-that ends in a change can take from 50 ms to about half a second. These are the seconds that an epoch
-and its decision took for 1,024 tasks in 32 ways and classes, on four cores:
+that ends in a change can take from 50 ms to about half a second. These are the seconds that an
+epoch and its decision took for 1,024 tasks in 32 ways and classes, on four cores:
 
 | The tasks | Usual sampling | `sampled 1024` |
 |-|-|-|
@@ -245,8 +245,8 @@ One core takes two or three times as long. `sampled 1024` needs 1.2 GB.
   That a task's predicted stalls are its own predicted misses times its penalty, rounded down, is
   only tested.
 - **An epoch counts as unsampled just when the task made an access on the divided machine and its
-  sample says that none was seen.** That the sample counts just the accesses in the sampled sets, and
-  that the table lists just the tasks with such an epoch, are only tested.
+  sample says that none was seen.** That the sample counts just the accesses in the sampled sets,
+  and that the table lists just the tasks with such an epoch, are only tested.
 - **A change empties exactly the ways that were priced,** and keeping the division empties none.
 - **The manager takes the best of its proposals,** after their refills, whenever that one pays. It
   considers a grouping of the tasks for every possible number of classes.

@@ -1,6 +1,6 @@
 #!/bin/sh
-# Holds 1,024 equal tasks of each kind to README.md's 3 seconds an epoch, or 4 with targets. It takes
-# a few minutes, and needs four idle cores. Run it as `PROGRAM=tmp/main slow/equal.sh`.
+# Holds 1,024 equal tasks of each kind to README.md's 3 seconds an epoch, or 4 with targets. It
+# takes a few minutes, and needs four idle cores. Run it as `PROGRAM=tmp/main slow/equal.sh`.
 set -eu
 
 epochs=5
