@@ -1,66 +1,52 @@
 # Notes
 
-## Open questions
-None.
-
 ## What must always hold
-1. Every class holds one unbroken run of ways, and never an empty one.
-2. Every way of the cache belongs to exactly one class, and no mask names a way that isn't there.
-3. Every task is in exactly one class, every class has a task, and no more classes are used than the
+1. Every class holds one unbroken, nonempty run of ways. Every way of the cache belongs to exactly
+   one class, and no mask names a way that isn't there.
+2. Every task is in exactly one class, every class has a task, and no more classes are used than the
    hardware has.
-4. A task that was promised some ways always has at least that many, in a class of its own, so nobody
-   else can put data in them. A promise that can't be kept is refused at the start. No target
+3. A task that was promised some ways always has at least that many, in a class of its own, so
+   nobody else can put data in them. A promise that can't be kept is refused at the start. No target
    or start takes one away.
-5. The division changes only when the predicted saving, over the stated `horizon`, is more than the
-   stated cost of refilling the ways that move. A saving, here and in every rule below, is the fall
-   in stalls plus the fall in fines for missed targets.
+4. The division changes only when the predicted saving, over the stated `horizon`, is more than the
+   stated cost of refilling the ways that move. A saving is the fall in stalls plus the fall in
+   fines for missed targets. No change is made, or said to save cycles, unless some task is
+   predicted to miss less.
+5. The manager never keeps a division while it would pay to resize its classes, or to put all the
+   unpromised tasks in one class, at any place among the promised ones in their present order. No
+   other sizes that keep the minimums would gain more, for the classes and order that it settles on
+   or for those that it had. A gain is the predicted saving less the refill.
 6. The estimates are honest: for the sets that are sampled, they're the misses that the task would
    really have had alone in that many ways.
 7. The same scenario always prints the same report.
-8. No other sizes that keep the minimums would gain more, where gain is the predicted saving less
-   the refill. That goes for the classes and order that the manager settles on, and for those that
-   it had. So it never keeps a division while resizing its classes would pay.
-9. Nor does it keep one while putting all the unpromised tasks in one class would pay. That class is
-   tried at every place among the promised ones, in their present order.
-10. Without targets, `fine` changes nothing in the report. With `fine 0`, targets change no
-    division.
-11. Every run that goes ahead begins with the starts that were given. Each of those tasks has exactly
-    that many ways in a class of its own, from the lowest way up, in the order listed.
-12. A start counts only in the first division. The manager weighs leaving that division just as it
-    weighs leaving any other, and a scenario without starts is run as if there were no such setting.
-13. A change is never made, or said to save cycles, unless some task is predicted to miss less.
-14. A task is in the table of unsampled epochs just when it worked through an epoch unsampled: it
+8. Without targets, `fine` changes nothing in the report. With `fine 0`, targets change no division.
+9. Every run that goes ahead begins with the starts that were given. Each of those tasks has exactly
+   that many ways in a class of its own, from the lowest way up, in the order listed. A start counts
+   only there: the manager weighs leaving the first division just as it weighs leaving any other.
+10. A task is in the table of unsampled epochs just when it worked through an epoch unsampled: it
     made an access on the divided machine, and none of them was in a sampled set.
 
 ## Other rules
-- Before anything is measured, the tasks without a start divide the ways and classes that the starts
-  leave, as they would a cache of that size. The minimums are given, and the other ways are spread
-  to make the classes as even as they can be. That first division costs nothing.
-- Starts have to leave room for the other tasks' minimums too, or the scenario is short of ways or
-  of classes. A shortage is reported before a start below its minimum, or ways that are left over.
-- A way has moved if any task gains or loses it, so regrouping a class moves all of its ways.
+- Apart from the starts, the first division has as many classes as it can. The minimums are given,
+  and the other ways are spread to make those classes as even as they can be.
+- A shortage of ways or classes is reported before a start below its minimum, or ways that are left
+  over.
 - A moved way is emptied, and the tasks then pay for the refill in misses. `refill` is only the
-  price that the manager goes by.
-- A minimum is a number of ways and not a place, so a promised task's run may be moved. It keeps its
-  minimum while it's idle.
-- Of the changes that it tries, the manager takes the one that gains the most after its refill. It
-  regroups tasks only if that gains more than resizing their present classes.
+  price that the manager goes by. Regrouping a class moves all of its ways.
+- The manager regroups tasks only if that gains more than resizing their present classes. Of
+  groupings that gain the same, the one with more classes wins.
 - Of sizes that gain the same, the fewest ways move, so a class that grows may take all that its
-  neighbor can spare. If that leaves a choice, the classes are made even.
+  neighbor can spare.
 - When a division is kept, `--explain` prices each grouping at the sizes that would save the most.
   Of those that would save any cycles, it shows the one that came closest to paying.
-- Tasks without a promise may share a class even when classes are left over. The manager weighs a
-  grouping for every possible number of classes. Of those that gain the same, the one with more
-  classes wins. The first division has as many classes as it can.
-- While there's a class and a way to spare, it also weighs parting any one task into a class of its
-  own, with the others grouped as they are. If more than 32 tasks share, it takes the 32 whose
-  parting could gain the most. With nothing to spare, a task leaves its class only by one of the
-  groupings above, which may move more ways.
+- A task is tried in a class of its own, with the others grouped as they are, only while there's a
+  class and a way to spare. If more than 32 tasks share, the manager tries the 32 whose parting
+  could gain the most. With nothing to spare, a task leaves its class only by the grouping for some
+  number of classes, which may move more ways.
 - Where a class parts and the order makes no difference, the task listed first gets the lower ways.
 - The latest epoch counts for half of a prediction, the one before it for a quarter, and so on.
   `--explain` prints each epoch's own estimates, with `-` for a task that touched no sampled set.
-- Each task's own predicted stalls are rounded down to whole cycles, and a division's stalls are
-  their sum. A saving counts however small it is.
+- Stalls are predicted in whole cycles for each task, and a saving counts however small it is.
 - A target's predicted work comes from the task's real accesses, even those in an epoch when it
   touched no sampled set. They're averaged as its misses are, in 256ths. Its work and its stalls
   alone are also rounded down to whole cycles before its overrun is worked out.
