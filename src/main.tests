@@ -88,6 +88,11 @@ test "a bad scenario exits with 1, and one that can't be read with 2" with scena
     expect run_command("--fast").exit_code == 2
     expect run_command("x")
       == CommandResult { exit_code: 2, stderr: "cachediv: \"x\": no such file or folder\n" }
+    expect run_command("absent.txt") == CommandResult {
+      exit_code: 2,
+      stderr: "cachediv: \"absent.txt\": no such file or folder\n",
+    }
+
     expect run_command("--help").stdout.contains("usage")
   })
 }
@@ -1172,4 +1177,207 @@ test "a task is in the last table just when it worked through an epoch unsampled
     expect table.map(text => text.lines().map(line => line.words().list().join(" ")))
       == if rows.is_empty() { none } else { some(rows) }
   })
+}
+
+test "the widest cache's masks are printed whole, from a file in a folder" with scenarios {
+  scenario = """
+    # The widest cache.
+    ways 32
+    sets 1
+    cycles 100000
+    epochs 4
+    task render
+      loop 1.5K  # 24 lines
+    task convert
+      work 20
+      penalty 20
+      stream
+    """
+
+  stdout = """
+    At the start:
+      class  mask                                          ways  tasks
+          0  0x0000ffff  ................################    16  render
+          1  0xffff0000  ################................    16  convert
+
+    After epoch 1, changed: moving 8 ways saves 157,200 cycles and costs 1,600.
+      class  mask                                          ways  tasks
+          0  0x00ffffff  ........########################    24  render
+          1  0xff000000  ########........................     8  convert
+
+    task     misses shared  misses divided    speed
+    render          100.0%            5.4%  +372.4%
+    convert         100.0%          100.0%     0.0%
+
+    """
+
+  scenarios.run(main, autostart: false, files: [("shots/wide.txt", scenario)], () => {
+    expect run_command("shots/wide.txt") == CommandResult { stdout }
+  })
+}
+
+test "tasks that take turns can both lose" with scenarios {
+  scenario = """
+    ways 6
+    sets 1
+    cycles 100000
+    epochs 12
+    task render
+      loop 320 for 3
+      idle for 3
+    task composite
+      idle for 3
+      loop 320 for 3
+    """
+
+  expect_report(scenario, """
+    At the start:
+      class  mask          ways  tasks
+          0  0x07  ...###     3  render
+          1  0x38  ###...     3  composite
+
+    After epoch 1, changed: moving 2 ways saves 164,800 cycles and costs 400.
+      class  mask          ways  tasks
+          0  0x1f  .#####     5  render
+          1  0x20  #.....     1  composite
+
+    After epoch 6, changed: moving 4 ways saves 98,648 cycles and costs 800.
+      class  mask          ways  tasks
+          0  0x01  .....#     1  render
+          1  0x3e  #####.     5  composite
+
+    After epoch 7, changed: moving 4 ways saves 117,476 cycles and costs 800.
+      class  mask          ways  tasks
+          0  0x1f  .#####     5  render
+          1  0x20  #.....     1  composite
+
+    task       misses shared  misses divided   speed
+    render              0.1%            7.8%  -27.8%
+    composite           0.1%          100.0%  -83.3%
+
+    """)
+}
+
+test "a change may add fines to avoid more stalls" with scenarios {
+  scenario = """
+    ways 6
+    sets 1
+    cycles 100000
+    epochs 6
+    fine 1
+    task preview
+      target 90
+      work 400
+      loop 192
+    task render
+      work 20
+      loop 320
+    """
+
+  expect_report(scenario, """
+    At the start:
+      class  mask          ways  tasks
+          0  0x07  ...###     3  preview
+          1  0x38  ###...     3  render
+
+    After epoch 1, changed: moving 2 ways saves 5,464 cycles (81,600 in stalls, -76,136 in fines) and costs 400.
+      class  mask          ways  tasks
+          0  0x01  .....#     1  preview
+          1  0x3e  #####.     5  render
+
+    task     misses shared  misses divided   speed
+    preview          85.7%           77.3%   +3.0%
+    render           10.0%            1.8%  +69.5%
+
+    task     target  reached  epochs met
+    preview     90%    72.2%      1 of 6
+
+    """)
+}
+
+test "an epoch in which a slow task makes no access isn't counted" with scenarios {
+  scenario = """
+    ways 4
+    sets 1
+    cycles 100
+    epochs 8
+    task clock
+      target 100
+      work 250
+      penalty 10
+      loop 64
+    task backup
+      idle
+    """
+
+  expect_report(scenario, """
+    At the start:
+      class  mask        ways  tasks
+          0  0x3   ..##     2  clock
+          1  0xc   ##..     2  backup
+
+    task    misses shared  misses divided  speed
+    clock           25.0%           25.0%   0.0%
+    backup              -               -      -
+
+    task   target  reached  epochs met
+    clock    100%   100.0%      4 of 4
+
+    """)
+}
+
+test "a task that overruns beside a stream swaps places with one that can't" with scenarios {
+  scenario = """
+    ways 4
+    sets 1
+    cycles 100000
+    epochs 6
+    classes 2
+    task ui
+      target 90
+      loop 128
+    task convert
+      work 20
+      penalty 20
+      stream
+    task backup
+      target 100
+      stream
+    """
+
+  expect_report(scenario, """
+    At the start:
+      class  mask        ways  tasks
+          0  0x3   ..##     2  ui convert
+          1  0xc   ##..     2  backup
+
+    After epoch 1, changed: moving 4 ways saves 78,932,800 cycles (799,200 in stalls, 78,133,600 in fines) and costs 800.
+      class  mask        ways  tasks
+          0  0x3   ..##     2  ui
+          1  0xc   ##..     2  convert backup
+
+    task     misses shared  misses divided   speed
+    ui                5.0%            0.7%  +20.8%
+    convert         100.0%          100.0%    0.0%
+    backup          100.0%          100.0%    0.0%
+
+    task    target  reached  epochs met
+    ui         90%    96.7%      5 of 6
+    backup    100%   100.0%      6 of 6
+
+    """)
+}
+
+test "minimums that leave no way for another task are refused" with scenarios {
+  expect_refusal(
+    "ways 8\ntask render\n  minimum 8\n  loop 1M\ntask convert\n  stream\n",
+    "keeping the minimums takes 9 ways, counting one for any tasks that have none",
+  )
+}
+
+test "a start below its task's minimum is refused" with scenarios {
+  expect_refusal(
+    "task render\n  minimum 4\n  start 3\n  loop 1M\ntask convert\n  stream\n",
+    "the start of render is below its minimum",
+  )
 }
