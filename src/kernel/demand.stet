@@ -1,7 +1,7 @@
 // What tasks need of the cache, alone and when they share a class.
-import ./curve { Curve, Loss, LossCurve, curve_of, never_rises, zero_curve }
+import ./curve { Curve, curve_of, never_rises, zero_curve }
 import ./monitor { Sample }
-import ./target { Target }
+import ./target { Target, Work }
 import ./terms { TaskId }
 import ./ways { max_ways }
 
@@ -16,8 +16,8 @@ const parts_per_miss = 256
 pub type Demand {
   pub readonly penalty: Penalty,
   pub readonly target: Target?,
-  accesses: Int = 0,
-  by_set: List<Curve> = [],
+  pub readonly accesses: Int = 0,
+  pub readonly by_set: List<Curve> = [],
 
   // These two sum up `by_set`, since a decision may read them millions of times.
   misses: Curve = zero_curve,
@@ -45,64 +45,13 @@ pub fn Demand.learn(edit self, latest: Sample) {
   }
 }
 
-spec fn is_fined(demand: Demand) -> Bool { demand.target is some(target) and target.fine > 0 }
-
 // Returns the task's stalls in a class of its own, in fractions of a cycle.
-fn Demand.stalls_alone(self, ways: Int) -> Int { @misses[ways] * @penalty }
+fn Demand.stall_parts(self, ways: Int) -> Int { @misses[ways] * @penalty }
 
-// Returns the task's fine, given its own stalls in whole cycles.
-pub inline fn Demand.fine(self, stalls: Int) -> Loss {
-  claim is_fined(self) or result == 0
-
-  target = @target else return 0
-  work = @accesses * target.work / parts_per_miss
-  time_alone = work + @stalls_alone(max_ways) / parts_per_miss
-  Loss(target.overrun(work + stalls, time_alone) * target.fine)
-}
-
-// The cycles that some tasks would lose to misses, and be fined, in a shared class of each size.
-pub data Forecast { stalls: Curve, fines: LossCurve }
-
-// Every choice that the manager makes goes by this sum.
-pub fn Forecast.losses(self) -> LossCurve {
-  claim every ways, loss in result { loss == @stalls[ways] + @fines[ways] }
-
-  var losses = copy @fines
-  for ways, edit loss in losses { loss += Loss(@stalls[ways]) }
-  losses
-}
-
-pub fn forecast(tasks: [TaskId], demands: [Demand]) -> Forecast {
-  // Without targets, or with no fine, only stalls count.
-  claim if every task in tasks { not is_fined(demands[task]) } {
-    every fine in result.fines { fine == 0 }
-  }
-
-  sets = sets_with_hits(tasks, demands)
-  if sets.is_empty() { return without_hits(tasks, demands) }
-
-  var stalls = zero_curve, fines: LossCurve = [0; max_ways + 1]
-  for sharer, own in stalls_after_hits(tasks, demands, sets) {
-    demand = demands[tasks[sharer]]
-    for ways, edit total in stalls { total += own[ways] }
-    if demand.target is none { continue }
-    for ways, edit total in fines { total += demand.fine(own[ways]) }
-  }
-
-  Forecast { stalls, fines }
-}
-
-// Tasks that miss every time lose the same at every size.
-fn without_hits(tasks: [TaskId], demands: [Demand]) -> Forecast {
-  var stalls = 0, fines: Loss = 0
-  for task in tasks {
-    own = demands[task].stalls_alone(0) / parts_per_miss
-    stalls += own
-    fines += demands[task].fine(own)
-  }
-
-  Forecast { stalls: [stalls; max_ways + 1], fines: [fines; max_ways + 1] }
-}
+// These two return the whole cycles of an epoch that the task would lose to misses in a class of
+// its own, and that its accesses would take if they all hit.
+pub inline fn Demand.stalls_alone(self, ways: Int) -> Int { @stall_parts(ways) / parts_per_miss }
+pub inline fn Demand.work(self, per_access: Work) -> Int { @accesses * per_access / parts_per_miss }
 
 // Returns the stalls of each of these tasks, in a class of each size that they share. Each task's
 // are rounded by themselves, so they don't depend on its partners unless its misses do.
@@ -112,10 +61,10 @@ pub fn own_stalls(tasks: [TaskId], demands: [Demand]) -> List<Curve> {
 
 // Each set is predicted by itself, since tasks whose data is in different sets don't compete. Only
 // `sets` can have any hits.
-fn stalls_after_hits(tasks: [TaskId], demands: [Demand], sets: [Size]) -> List<Curve> {
+pub fn stalls_after_hits(tasks: [TaskId], demands: [Demand], sets: [Size]) -> List<Curve> {
   // Until the end, each item of a curve but the first holds only the change from the one before.
   var stalls = List.filled(tasks.size, zero_curve)
-  for sharer, task in tasks { stalls[sharer][0] = demands[task].stalls_alone(0) }
+  for sharer, task in tasks { stalls[sharer][0] = demands[task].stall_parts(0) }
 
   var fillers = List<Filler>()
   for set in sets {
@@ -164,7 +113,7 @@ fn Onset.new(curve: Curve) -> Onset {
 
 // Leaves out the sets that these tasks would overfill before any of them hit. A class of hundreds
 // usually overfills them all, and this finds that out far sooner than filling them would.
-fn sets_with_hits(tasks: [TaskId], demands: [Demand]) -> List<Size> {
+pub fn sets_with_hits(tasks: [TaskId], demands: [Demand]) -> List<Size> {
   var together = copy demands[tasks[0]].onsets
   for task in tasks[1..] {
     onsets = demands[task].onsets

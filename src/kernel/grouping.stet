@@ -3,8 +3,9 @@ part proofs/grouping
 
 import parallel
 import ./curve { LossCurve }
-import ./demand { Demand, forecast }
+import ./demand { Demand }
 import ./division { Division }
+import ./prediction { forecast }
 import ./terms { TaskId, Terms }
 import ./ways { WayCount }
 

@@ -1,11 +1,11 @@
 // The resource manager. After each epoch it looks for a better division, and changes to it only if
 // that pays for refilling the ways that move.
-import ./curve { Loss }
-import ./demand { Demand, Penalty, own_stalls }
+import ./demand { Demand, Penalty }
 import ./division { Division }
 import ./grouping { Group, groupings, is_grouping, partings, present_groups }
 import ./layout { fewest_cycles, lay_out }
 import ./monitor { Sample }
+import ./prediction { Prediction, helps_a_task, predict, saving_helps }
 import ./target { Target }
 import ./tariff { Tariff, free_refills }
 import ./ways { Mask }
@@ -202,54 +202,4 @@ spec fn is_priced(proposal: Proposal, manager: Manager) -> Bool {
       == (before.stalls - after.stalls) * manager.tariff.horizon
     and proposal.cost == proposal.moved.count_ones() * manager.tariff.refill
     and (proposal.saving <= 0 or helps_a_task(manager.division, proposal.division, manager.demands))
-}
-
-spec fn helps_a_task(before: Division, after: Division, demands: [Demand]) -> Bool {
-  any task in 0..demands.size {
-    stalls_by_task(after, demands)[task] < stalls_by_task(before, demands)[task]
-  }
-}
-
-// A task's fine falls only if its stalls do, so every saving begins with some task's stalls.
-proof fn saving_helps(before: Division, after: Division, demands: [Demand]) {
-  require predict(before, demands) returns _, predict(after, demands) returns _
-  require predict(after, demands).loss() < predict(before, demands).loss()
-  claim helps_a_task(before, after, demands)
-
-  if helps_a_task(before, after, demands) { return }
-  (had, gets) = (stalls_by_task(before, demands), stalls_by_task(after, demands))
-  (paid, pays) = (fines_by_task(had, demands), fines_by_task(gets, demands))
-  prove every task in 0..demands.size { had[task] <= gets[task] }
-  prove every task in 0..demands.size { paid[task] <= pays[task] }
-  prove had.sum() <= gets.sum()
-  prove paid.sum() <= pays.sum()
-}
-
-// The cycles that all the tasks would lose to misses in one epoch, and be fined for it.
-data Prediction { stalls: Int, fines: Loss }
-
-fn Prediction.loss(self) -> i128 { i128(@stalls) + @fines }
-
-fn predict(division: Division, demands: [Demand]) -> Prediction {
-  stalls = stalls_by_task(division, demands)
-  Prediction { stalls: stalls.sum(), fines: fines_by_task(stalls, demands).sum() }
-}
-
-fn fines_by_task(stalls: [Int], demands: [Demand]) -> List<Loss> {
-  claim result.size == stalls.size
-  claim every task, fine in result { fine == demands[task].fine(stalls[task]) }
-
-  List.filled_by(stalls.size, task => demands[task].fine(stalls[task]))
-}
-
-fn stalls_by_task(division: Division, demands: [Demand]) -> List<Int> {
-  claim result.size == demands.size
-
-  var stalls = List.filled(demands.size, 0)
-  for class, tasks in division.members() {
-    ways = division.masks[class].count_ones()
-    for sharer, own in own_stalls(tasks, demands) { stalls[tasks[sharer]] = own[ways] }
-  }
-
-  stalls
 }

@@ -1,7 +1,7 @@
 import random
 import ./curve { Curve, curve_of }
-import ./demand { forecast }
 import ./opening { Start, even_division, first_division }
+import ./prediction { forecast }
 import ./samples { all_sizes, classes_of, cliff, flat, full_sample }
 import ./target { Fine }
 import ./tariff { Epochs, RefillCycles }

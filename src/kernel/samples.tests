@@ -13,8 +13,8 @@ pub fn exact_sample(misses_by_set: [Curve]) -> Sample {
 }
 
 // The first epoch counts for half, so it's given twice the weight.
-pub fn demand_of(misses_by_set: [Curve], penalty: Penalty = 1) -> Demand {
-  var demand = Demand(penalty)
+pub fn demand_of(misses_by_set: [Curve], penalty: Penalty = 1, target: Target? = none) -> Demand {
+  var demand = Demand(penalty, target)
   demand.learn(Sample { ..exact_sample(misses_by_set), accesses: 2 })
   demand
 }

@@ -1,5 +1,9 @@
 import random
+import ./curve { curve_of }
+import ./demand { Penalty }
+import ./monitor { Sample }
 import ./samples { cliff, demand_of, exact_sample, flat, full_sample, looping, streaming, targeted }
+import ./target { Target }
 
 fn shared_stalls(tasks: [TaskId], demands: [Demand]) -> Curve { forecast(tasks, demands).stalls }
 
@@ -116,7 +120,7 @@ test "the tasks' own stalls add up to their class's, which no target changes" (s
     })
 
     penalty = rng.below(300)
-    with_targets.push(Demand { ..demand_of(misses_by_set, penalty), target: full_speed })
+    with_targets.push(demand_of(misses_by_set, penalty, full_speed))
     without.push(demand_of(misses_by_set, penalty))
   }
 
