@@ -15,7 +15,7 @@ pub data Group { tasks: List<TaskId>, losses: LossCurve } where not tasks.is_emp
 pub fn Group.new(take tasks: List<TaskId>, demands: [Demand]) -> Group {
   claim result.tasks == old tasks
 
-  losses = forecast(tasks, demands).losses()
+  losses = forecast(tasks, demands)
   Group { tasks, losses }
 }
 

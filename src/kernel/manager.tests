@@ -361,6 +361,17 @@ test "it never gains less than by giving one task a class of its own" (seed: u16
   })
 }
 
+test "a division's predicted loss is the sum of its classes' forecasts" (seed: u16) {
+  for_random_decisions(seed, (manager, before) => {
+    var total: i128 = 0
+    for class, tasks in before.members() {
+      total += forecast(tasks, manager.demands)[before.masks[class].count_ones()]
+    }
+
+    expect predict(before, manager.demands).loss() == total
+  })
+}
+
 test "no grouping gains more than its limit, at any sizes in any order" (seed: u16) {
   var rng = random.new(seed), manager = random_manager(each(false, true), edit rng)
   _ = manager.decide(random_misses(manager.division.terms, edit rng))
@@ -420,29 +431,35 @@ fn uneven_samples(misses: [Curve], edit rng: random.Rng) -> List<Sample> {
   misses.map(curve => Sample { ..full_sample(curve), accesses: curve[0] * rng.between(7, 20) / 7 })
 }
 
-// A penalty changes nobody's misses. So if only one task has any, a class's stalls are that task's.
-fn Manager.stalls_of(self, task: TaskId, division: Division, unpenalized: [Demand]) -> Int {
+// A penalty changes nobody's misses. So if only one task has any, and none has a target, a class's
+// forecast is that task's stalls.
+fn stalls_of(task: TaskId, division: Division, untargeted: [Demand], unpenalized: [Demand]) -> Int {
   var demands = copy unpenalized
-  demands[task] = @demands[task]
+  demands[task] = untargeted[task]
   sharers = division.members()[division.class_of[task]]
-  forecast(sharers, demands).stalls[division.mask_of(task).count_ones()]
+  Int(forecast(sharers, demands)[division.mask_of(task).count_ones()])
 }
 
 test "a saving is the sum of the tasks' own, and some task always stalls less" (seed: u16) {
   var rng = random.new(seed), manager = random_manager(each(false, true), edit rng)
+  var untargeted = manager.demands.map(demand => Demand(demand.penalty))
   var unpenalized = manager.demands.map(_ => Demand(penalty: 0))
   for _ in 0..6 {
     before = manager.division
     samples = uneven_samples(random_misses(before.terms, edit rng), edit rng)
-    for task, edit demand in unpenalized { demand.learn(samples[task]) }
+    for task, sample in samples {
+      untargeted[task].learn(sample)
+      unpenalized[task].learn(sample)
+    }
+
     change = match manager.end_epoch(samples) {
       :changed(best) => best
       :kept => manager.unpaid_change() else continue
     }
 
     falls = List.filled_by(samples.size, task => {
-      manager.stalls_of(task, before, unpenalized)
-        - manager.stalls_of(task, change.division, unpenalized)
+      stalls_of(task, before, untargeted, unpenalized)
+        - stalls_of(task, change.division, untargeted, unpenalized)
     })
 
     expect falls.any(fall => fall > 0)

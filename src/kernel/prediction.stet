@@ -7,55 +7,68 @@
 // The two must agree: a division's predicted loss is the sum of its classes' forecasts at their
 // sizes. Otherwise the search would pass over changes that pay. No proof says that they do, so
 // tests check one by the other.
-import ./curve { Curve, Loss, LossCurve, zero_curve }
+part proofs/prediction
+
+import ./curve { Curve, Loss, LossCurve }
 import ./demand { Demand }
 import ./division { Division }
 import ./sharing { own_stalls, sets_with_hits, stalls_after_hits }
 import ./terms { TaskId }
 import ./ways { max_ways }
 
-// The cycles that some tasks would lose to misses, and be fined, in a shared class of each size.
-pub data Forecast { stalls: Curve, fines: LossCurve }
-
-pub fn Forecast.losses(self) -> LossCurve {
-  claim every ways, loss in result { loss == @stalls[ways] + @fines[ways] }
-
-  var losses = copy @fines
-  for ways, edit loss in losses { loss += Loss(@stalls[ways]) }
-  losses
-}
-
-pub fn forecast(tasks: [TaskId], demands: [Demand]) -> Forecast {
+// Returns these tasks' stalls plus their fines, in a class of each size that they share.
+pub fn forecast(tasks: [TaskId], demands: [Demand]) -> LossCurve {
   // Without targets, or with no fine, only stalls count.
   claim if every task in tasks { not is_fined(demands[task]) } {
-    every fine in result.fines { fine == 0 }
+    if own_stalls(tasks, demands) returns stalls {
+      every ways, loss in result { loss == stalls.sum(own => own[ways]) }
+    }
   }
 
   sets = sets_with_hits(tasks, demands)
-  if sets.is_empty() { return without_hits(tasks, demands) }
+  if sets.is_empty() {
+    flat = without_hits(tasks, demands)
+    proof if own_stalls(tasks, demands) returns stalls {
+      flat_stalls_add_up(stalls, tasks, demands)
+    }
 
-  var stalls = zero_curve, fines: LossCurve = [0; max_ways + 1]
-  for sharer, own in stalls_after_hits(tasks, demands, sets) {
-    demand = demands[tasks[sharer]]
-    for ways, edit total in stalls { total += own[ways] }
-    if demand.target is none { continue }
-    for ways, edit total in fines { total += fine_for(demand, own[ways]) }
+    return flat
   }
 
-  Forecast { stalls, fines }
+  var losses: LossCurve = [0; max_ways + 1]
+  stalls = stalls_after_hits(tasks, demands, sets)
+  for sharer, own in stalls {
+    invariant if every task in tasks { not is_fined(demands[task]) } {
+      every ways, loss in losses { loss == stalls[..sharer].sum(done => done[ways]) }
+    }
+
+    demand = demands[tasks[sharer]]
+    for ways, edit loss in losses { loss += Loss(own[ways]) }
+    if demand.target is none { continue }
+    for ways, edit loss in losses { loss += fine_for(demand, own[ways]) }
+  }
+
+  losses
 }
 
 // This is only here for speed. Tasks that miss every time lose the same at every size, so it gives
 // what the rest of `forecast` would, without a curve for each of hundreds of tasks.
-fn without_hits(tasks: [TaskId], demands: [Demand]) -> Forecast {
-  var stalls = 0, fines: Loss = 0
-  for task in tasks {
-    own = demands[task].stalls_alone(0)
-    stalls += own
-    fines += fine_for(demands[task], own)
+fn without_hits(tasks: [TaskId], demands: [Demand]) -> LossCurve {
+  claim every task in tasks {
+    task < demands.size and demands[task].stalls_alone(0) returns _
   }
 
-  Forecast { stalls: [stalls; max_ways + 1], fines: [fines; max_ways + 1] }
+  claim if every task in tasks { not is_fined(demands[task]) } {
+    every loss in result { loss == tasks.sum(task => demands[task].stalls_alone(0)) }
+  }
+
+  var loss: Loss = 0
+  for task in tasks {
+    own = demands[task].stalls_alone(0)
+    loss += Loss(own) + fine_for(demands[task], own)
+  }
+
+  [loss; max_ways + 1]
 }
 
 // The cycles that all the tasks would lose to misses in one epoch, and be fined for it.
@@ -103,19 +116,4 @@ pub spec fn helps_a_task(before: Division, after: Division, demands: [Demand]) -
   any task in 0..demands.size {
     stalls_by_task(after, demands)[task] < stalls_by_task(before, demands)[task]
   }
-}
-
-// A task's fine falls only if its stalls do, so every saving begins with some task's stalls.
-pub proof fn saving_helps(before: Division, after: Division, demands: [Demand]) {
-  require predict(before, demands) returns _, predict(after, demands) returns _
-  require predict(after, demands).loss() < predict(before, demands).loss()
-  claim helps_a_task(before, after, demands)
-
-  if helps_a_task(before, after, demands) { return }
-  (had, gets) = (stalls_by_task(before, demands), stalls_by_task(after, demands))
-  (paid, pays) = (fines_by_task(had, demands), fines_by_task(gets, demands))
-  prove every task in 0..demands.size { had[task] <= gets[task] }
-  prove every task in 0..demands.size { paid[task] <= pays[task] }
-  prove had.sum() <= gets.sum()
-  prove paid.sum() <= pays.sum()
 }

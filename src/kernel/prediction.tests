@@ -1,11 +1,21 @@
 import random
-import ./curve { curve_of }
+import ./curve { curve_of, zero_curve }
 import ./demand { Penalty }
 import ./monitor { Sample }
 import ./samples { cliff, demand_of, exact_sample, flat, full_sample, looping, streaming, targeted }
 import ./target { Target }
 
-fn shared_stalls(tasks: [TaskId], demands: [Demand]) -> Curve { forecast(tasks, demands).stalls }
+// For tasks without targets, a forecast is just their stalls.
+fn shared_stalls(tasks: [TaskId], demands: [Demand]) -> Curve {
+  losses = forecast(tasks, demands)
+  curve_of(ways => Int(losses[ways]))
+}
+
+// Returns what a forecast has beyond the tasks' own stalls.
+fn shared_fines(tasks: [TaskId], demands: [Demand]) -> Curve {
+  (losses, stalls) = (forecast(tasks, demands), own_stalls(tasks, demands))
+  curve_of(ways => Int(losses[ways]) - stalls.sum(own => own[ways]))
+}
 
 test "a task alone stalls for each of its misses" (counts: [u16; 33], penalty: Penalty) {
   misses = counts.sorted().reversed()
@@ -71,11 +81,11 @@ test "a task alone is fined for each cycle beyond what its target allows" (
   penalty: Penalty,
 ) {
   misses = counts.sorted().reversed().map(count => Int(count))
-  fines = forecast([0], [targeted(curve_of(ways => misses[ways]), target, penalty)]).fines
+  fines = shared_fines([0], [targeted(curve_of(ways => misses[ways]), target, penalty)])
   work = misses[0] * target.work
   allowed = (work + misses[32] * penalty) * 100 / target.percent
   for ways in 0..=32 {
-    expect Int(fines[ways]) == max(work + misses[ways] * penalty - allowed, 0) * target.fine
+    expect fines[ways] == max(work + misses[ways] * penalty - allowed, 0) * target.fine
   }
 }
 
@@ -83,15 +93,15 @@ const full_speed = Target { percent: 100, work: 1, fine: 1 }
 
 test "in a shared class, a task is fined for its own stalls, even those that a neighbor causes" {
   loops = targeted(cliff(1000, fits_in: 4), Target { ..full_speed, fine: 7 })
-  fines = forecast([0, 1], [streaming(2000), loops]).fines
+  fines = shared_fines([0, 1], [streaming(2000), loops])
   expect fines[4] == 7000 and fines[11] == 7000 and fines[12] == 0
-  expect forecast([0, 1], [targeted(flat(2000), full_speed), looping(1000, fits_in: 4)]).fines
+  expect shared_fines([0, 1], [targeted(flat(2000), full_speed), looping(1000, fits_in: 4)])
     == [0; 33]
 }
 
 test "one task's time to spare doesn't make up for another's overrun" {
   easy = targeted(cliff(1000, fits_in: 4), Target { ..full_speed, percent: 1 })
-  expect forecast([0, 1], [easy, targeted(cliff(1000, fits_in: 4), full_speed)]).fines[1] == 1000
+  expect shared_fines([0, 1], [easy, targeted(cliff(1000, fits_in: 4), full_speed)])[1] == 1000
 }
 
 // The 3 accesses count for 1.5, so the work of 10.5 cycles is 10, and the stalls of 16.5 are 16.
@@ -99,14 +109,14 @@ test "one task's time to spare doesn't make up for another's overrun" {
 test "predicted work and stalls are each rounded down" {
   var demand = Demand(11, Target { percent: 80, work: 7, fine: 1 })
   demand.learn(full_sample(curve_of(ways => if ways < 2 { 3 } else { 1 })))
-  expect forecast([0], [demand]).fines[1] == 10 + 16 - 18
+  expect shared_fines([0], [demand])[1] == 10 + 16 - 18
 }
 
 // After the second epoch it has 500 misses, at 10 cycles, and 500 + 1,500 cycles of work.
 test "work is averaged like misses, even in an epoch that touched no sampled set" {
   var demand = targeted(cliff(1000, fits_in: 4), Target { ..full_speed, percent: 50 }, penalty: 10)
   demand.learn(Sample { misses_by_set: [zero_curve], seen: 0, accesses: 3000 })
-  expect forecast([0], [demand]).fines[1] == 2000 + 5000 - 4000
+  expect shared_fines([0], [demand])[1] == 2000 + 5000 - 4000
 }
 
 // Each task's overrun at full speed is all of its stalls but those that it would have alone.
@@ -124,10 +134,11 @@ test "the tasks' own stalls add up to their class's, which no target changes" (s
     without.push(demand_of(misses_by_set, penalty))
   }
 
-  (fined, plain) = (forecast(tasks, with_targets), forecast(tasks, without))
-  expect fined.stalls == plain.stalls and plain.fines == [0; 33]
-  alone = tasks.sum(task => forecast([task], without).stalls[32])
-  for ways in 0..=32 { expect plain.stalls[ways] == alone + Int(fined.fines[ways]) }
+  (stalls, fines) = (shared_stalls(tasks, without), shared_fines(tasks, with_targets))
+  expect own_stalls(tasks, with_targets) == own_stalls(tasks, without)
+  expect shared_fines(tasks, without) == zero_curve
+  alone = tasks.sum(task => shared_stalls([task], without)[32])
+  for ways in 0..=32 { expect stalls[ways] == alone + fines[ways] }
 }
 
 // A task's misses in one set, and the tick at which it completes each way. One that stops missing
@@ -171,12 +182,14 @@ fn plain_stalls(task: TaskId, fillings_by_set: [List<PlainFilling>], penalty: Pe
   curve_of(ways => parts[ways] / 256)
 }
 
-fn plain_forecast(demands: [Demand]) -> Forecast {
+type PlainForecast { stalls: Curve, fines: Curve }
+
+fn plain_forecast(demands: [Demand]) -> PlainForecast {
   fillings_by_set = List.filled_by(demands[0].by_set.size, set => {
     demands.map(demand => PlainFilling(demand.by_set[set]))
   })
 
-  var total = Forecast { stalls: zero_curve, fines: [0; 33] }
+  var total = PlainForecast { stalls: zero_curve, fines: zero_curve }
   for task, demand in demands {
     alone = demand.by_set.sum(misses => misses[32]) * demand.penalty / 256
     for ways, stalls in plain_stalls(task, fillings_by_set, demand.penalty) {
@@ -184,7 +197,7 @@ fn plain_forecast(demands: [Demand]) -> Forecast {
       target = demand.target else continue
       work = demand.accesses * target.work / 256
       allowed = (work + alone) * 100 / target.percent
-      total.fines[ways] += Loss(max(work + stalls - allowed, 0) * target.fine)
+      total.fines[ways] += max(work + stalls - allowed, 0) * target.fine
     }
   }
 
@@ -219,7 +232,12 @@ fn random_crowd(edit rng: random.Rng) -> List<Demand> {
 test "a forecast is exactly a plain one's, however crowded the class" (seed: u16) {
   var rng = random.new(seed)
   demands = random_crowd(edit rng)
-  expect forecast(List.filled_by(demands.size, task => task), demands) == plain_forecast(demands)
+  tasks: List<TaskId> = List.filled_by(demands.size, task => task)
+  plain = plain_forecast(demands)
+  expect shared_fines(tasks, demands) == plain.fines
+  for ways, loss in forecast(tasks, demands) {
+    expect Int(loss) == plain.stalls[ways] + plain.fines[ways]
+  }
 }
 
 // Their first hits come when 32.5 ways have been read, or 33.

@@ -31,6 +31,13 @@ pub fn sets_with_hits(tasks: [TaskId], demands: [Demand]) -> List<Size> {
 // Each set is predicted by itself, since tasks whose data is in different sets don't compete. Only
 // `sets` can have any hits.
 pub fn stalls_after_hits(tasks: [TaskId], demands: [Demand], sets: [Size]) -> List<Curve> {
+  claim result.size == tasks.size
+  claim if sets.is_empty() {
+    every sharer, own in result {
+      every stalls in own { stalls == demands[tasks[sharer]].stalls_alone(0) }
+    }
+  }
+
   // Until the end, each item of a curve but the first holds only the change from the one before.
   var stalls = List.filled(tasks.size, zero_curve)
   for sharer, task in tasks { stalls[sharer][0] = demands[task].stall_parts(0) }
@@ -62,7 +69,19 @@ fn credit(edit changes: Curve, parts_needed: Int, saved: Int) {
 
 // Adds up the changes from each size to the next, and rounds down.
 fn whole_cycles(changes: Curve) -> Curve {
+  claim if every ways in 1..=max_ways { changes[ways] == 0 } {
+    every cycles in result { cycles == changes[0] / parts_per_miss }
+  }
+
   var parts = copy changes
-  for ways in 1..=max_ways { parts[ways] += parts[ways - 1] }
+  for ways in 1..=max_ways {
+    invariant every later in ways..=max_ways { parts[later] == changes[later] }
+    invariant if every later in 1..=max_ways { changes[later] == 0 } {
+      every done in 0..ways { parts[done] == changes[0] }
+    }
+
+    parts[ways] += parts[ways - 1]
+  }
+
   curve_of(ways => parts[ways] / parts_per_miss)
 }
