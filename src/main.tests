@@ -1,8 +1,6 @@
 // These tests run the real main on a simulated machine.
-import random
 import server/scenarios { CommandResult, run_command, start_command }
-import ./machine/plain { pattern_in }
-import ./machine/workload { Generator }
+import ./random_runs { Mix, random_text, replay }
 
 // A way is 1K, so the loop needs six of the eight.
 const two_tasks = """
@@ -1117,49 +1115,26 @@ test "a small task that's sampled and an idle one aren't called unsampled" with 
     """)
 }
 
-// Few sets are sampled, buffers are small, and a task may be too slow to work in every epoch. The
-// names aren't in alphabetical order.
-fn barely_sampled_scenario(seed: Int) -> Text {
-  var rng = random.new(seed)
-  var text = "ways 4\nsets 16\nsampled {1 << rng.below(3)}\ncycles 1000\nrefill 0\n"
-  text.add("epochs {rng.between(1, 6)}\nseed {seed}\n")
-  for task in reverse 0..rng.between(1, 4) {
-    text.add("task t{task}\nwork {[20, 200, 2500][rng.below(3)]}\n")
-    if rng.below(3) == 0 { text.add("target 90\n") }
-    for _ in 0..2 {
-      size = 64 * rng.between(1, 12)
-      phases: List<Text> = ["idle", "stream", "loop {size}", "random {size}"]
-      text.add("{phases[rng.below(phases.size)]} for {rng.between(1, 2)}\n")
-    }
-  }
-
-  text
+// Few sets are sampled, buffers are small, and a task may be too slow to work in every epoch.
+const barely_sampled = Mix {
+  ways: 4,
+  sets: 16,
+  cycles: 1000,
+  fewest_epochs: 1,
+  fewest_tasks: 1,
+  works: [20, 200, 2500],
+  most_lines: 12,
 }
 
-// Makes each task's accesses on the divided machine again, to see which sets they were in.
+// Returns the rows that the table should have, going by the sets that each task's accesses were in.
 fn unsampled_rows(scenario: Scenario) -> List<Text> {
-  stride = u64(scenario.geometry.sets / scenario.sampled_sets)
-  var simulation = Simulation(scenario), accesses = List<List<Int>>()
-  for _ in 0..scenario.epochs {
-    before = simulation.outcomes
-    _ = simulation.redivide(simulation.run_epoch())
-    accesses.push(List.filled_by(before.size, task => {
-      simulation.outcomes[task].divided.accesses - before[task].divided.accesses
-    }))
-  }
-
   var rows = List<Text>()
-  for task, name in scenario.names {
-    var generator = Generator(task, scenario.seed), worked = 0, unsampled = 0
-    for epoch, counts in accesses {
-      if counts[task] == 0 { continue }
-      pattern = pattern_in(scenario.workloads[task], epoch) else panic("an idle task ran")
-      lines = List.filled_by(counts[task], _ => generator.next_line(pattern))
-      worked += 1
-      unsampled += Int(lines.all(line => line % stride != 0))
+  for task, epochs in replay(scenario).epochs_by_task {
+    worked = epochs.filter(epoch => epoch.counters.accesses > 0)
+    unsampled = worked.count(epoch => epoch.sampled_lines.is_empty())
+    if unsampled > 0 {
+      rows.push("{scenario.names[task]} {unsampled} of {worked.size}")
     }
-
-    if unsampled > 0 { rows.push("{name} {unsampled} of {worked}") }
   }
 
   rows
@@ -1167,7 +1142,7 @@ fn unsampled_rows(scenario: Scenario) -> List<Text> {
 
 test "a task is in the last table just when it worked through an epoch unsampled" (seed: u16)
     with scenarios {
-  input = barely_sampled_scenario(seed)
+  input = random_text(barely_sampled, seed)
   rows = unsampled_rows(Scenario.parse(input))
   options = each("", "--explain")
   with_tool(() => {

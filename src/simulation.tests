@@ -1,8 +1,7 @@
-import random
 import ./geometry { Line }
 import ./kernel/samples { misses_alone }
-import ./machine/plain { PlainMachine, pattern_in }
-import ./machine/workload { Generator }
+import ./machine/plain { PlainMachine }
+import ./random_runs { Mix, random_text, replay, run_counted_epoch }
 
 // A way of this cache is 1K.
 const small_machine = "ways 8\nsets 16\nsampled 4\ncycles 60000\n"
@@ -105,61 +104,36 @@ test "whatever its neighbors do, data that fits in a task's minimum stays there"
 
 type FewWays = Int where 2 <= it <= 8
 
-// Up to four tasks that differ in every setting, and change what they do as they run.
-fn random_text(ways: FewWays, seed: Int) -> Text {
-  var rng = random.new(seed)
-  var text = "ways {ways}\nsets 4\nsampled {1 << rng.below(3)}\nclasses {rng.between(2, 4)}\n"
-  text.add("epochs 5\ncycles 5000\nrefill {rng.below(200)}\nseed {seed}\n")
-  for task in 0..rng.between(2, 4) {
-    text.add("task t{task}\nwork {rng.between(20, 60)}\npenalty {rng.below(100)}\n")
-    if task == 0 { text.add("minimum {rng.below(ways)}\n") }
-    if rng.below(2) == 0 { text.add("target {rng.between(50, 100)}\n") }
-    for _ in 0..2 {
-      size = 64 * rng.between(1, 4 * ways)
-      phases: List<Text> = ["idle", "stream", "loop {size}", "random {size}", "skewed {size}"]
-      text.add("{phases[rng.below(phases.size)]} for {rng.between(1, 3)}\n")
-    }
+// The tasks are busy, and a buffer may fill the cache. It's tried as it is, and with the greatest
+// start that its first task can have.
+fn random_scenario(ways: FewWays, seed: Int) -> Scenario {
+  mix = Mix {
+    ways,
+    sets: 4,
+    cycles: 5000,
+    fewest_epochs: 5,
+    fewest_tasks: 2,
+    works: List.filled_by(41, more => 20 + more),
+    most_lines: 4 * ways,
   }
 
-  text
+  Scenario.parse(random_text(mix, seed, extra: each("", "start {ways - 1}\n")))
 }
 
-// It's tried as it is, and with the greatest start that its first task can have.
-fn random_scenario(ways: FewWays, seed: Int) -> Scenario {
-  start = each("", "start {ways - 1}\n")
-  Scenario.parse(random_text(ways, seed).replace("task t0\n", "task t0\n{start}"))
-}
-
-// Each task's accesses are made again, as many as it made on the divided machine, in a plain cache
-// of each size that it has to itself.
+// Each task's sampled lines are read again, in a plain cache of each size that it has to itself.
 test "the estimates are the misses that each task would have had alone" (ways: FewWays, seed: u16) {
-  scenario = random_scenario(ways, seed)
-  stride = u64(scenario.geometry.sets / scenario.sampled_sets)
-  var simulation = Simulation(scenario)
-  var generators = List.filled_by(scenario.names.size, task => Generator(task, scenario.seed))
-  var sampled_lines = List.filled(scenario.names.size, List<Line>())
-  for epoch in 0..scenario.epochs {
-    before = simulation.outcomes
-    samples = simulation.run_epoch()
-    for task, edit lines in sampled_lines {
-      accesses = simulation.outcomes[task].divided.accesses - before[task].divided.accesses
-      earlier = lines.size
-      for _ in 0..accesses {
-        pattern = pattern_in(scenario.workloads[task], epoch) else panic("an idle task ran")
-        line = generators[task].next_line(pattern)
-        if line % stride == 0 { lines.push(line) }
-      }
-
-      seen = lines.size - earlier
-      expect samples[task].seen == seen and samples[task].accesses == accesses
-      estimates = samples[task].misses()
+  for epochs in replay(random_scenario(ways, seed)).epochs_by_task {
+    var lines = List<Line>()
+    for epoch in epochs {
+      (earlier, seen, accesses) = (lines.size, epoch.sampled_lines.size, epoch.counters.accesses)
+      lines.extend(epoch.sampled_lines)
+      expect epoch.sample.seen == seen and epoch.sample.accesses == accesses
+      estimates = epoch.sample.misses()
       for size in 0..=ways {
         misses = misses_alone(lines, 4, size) - misses_alone(lines[..earlier], 4, size)
         expect estimates[size] == if seen == 0 { 0 } else { misses * accesses / seen }
       }
     }
-
-    _ = simulation.redivide(samples)
   }
 }
 
@@ -192,23 +166,18 @@ test "a target is judged by the divided machine and each epoch's own estimate" (
   seed: u16,
 ) {
   scenario = random_scenario(ways, seed)
-  var simulation = Simulation(scenario)
-  var epochs = List.filled(scenario.names.size, List<(Int, Int)>())
-  for _ in 0..scenario.epochs {
-    before = simulation.outcomes
-    samples = simulation.run_epoch()
-    for task, workload in scenario.workloads {
-      misses = simulation.outcomes[task].divided.misses - before[task].divided.misses
-      work = samples[task].accesses * workload.work
-      alone = work + samples[task].misses()[ways] * workload.penalty
-      if work > 0 { epochs[task].push((work + misses * workload.penalty, alone)) }
+  replayed = replay(scenario)
+  for task, workload in scenario.workloads {
+    var times = List<(Int, Int)>()
+    for epoch in replayed.epochs_by_task[task] {
+      work = epoch.sample.accesses * workload.work
+      alone = work + epoch.sample.misses()[ways] * workload.penalty
+      if work > 0 {
+        times.push((work + epoch.counters.misses * workload.penalty, alone))
+      }
     }
 
-    _ = simulation.redivide(samples)
-  }
-
-  for task, times in epochs {
-    found = simulation.outcomes[task].attainment
+    found = replayed.outcomes[task].attainment
     expect found.map(each => each.target) == scenario.targets[task]
     attainment = found else continue
     expect attainment.total.real == times.sum(epoch => epoch.0)
@@ -225,11 +194,8 @@ type Savings { predicted: Int, real: Int }
 // Runs an epoch to fill the cache, and returns the accesses that each task makes in the next.
 fn Simulation.steady_accesses(edit self) -> List<Int> {
   _ = @run_epoch()
-  before = @outcomes
-  _ = @run_epoch()
-  List.filled_by(before.size, task => {
-    @outcomes[task].divided.accesses - before[task].divided.accesses
-  })
+  (_, counts) = run_counted_epoch(edit self)
+  counts.map(counters => counters.accesses)
 }
 
 // The real saving comes from the tasks' speeds alone, so it owes nothing to the manager's sums.
