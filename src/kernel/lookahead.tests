@@ -7,7 +7,8 @@ fn run(loss_at: fn(Int) -> i128, floor: WayCount = 1, held: Mask = 0) -> Run {
   Run { group: 0, floor, held, losses }
 }
 
-fn cliff(stalls: Int, fits_in: Int) -> Run {
+// The run of a loop, which stalls until it has enough ways.
+fn loop_run(stalls: Int, fits_in: Int) -> Run {
   run(ways => if ways < fits_in { stalls } else { 0 })
 }
 
@@ -18,16 +19,17 @@ test "a stream is left with one way" {
 }
 
 test "it looks past a plateau to the size where a loop fits" {
-  expect best_sizes([gradual(), cliff(1000, fits_in: 6)], 8, free_refills) == [2, 6]
+  expect best_sizes([gradual(), loop_run(1000, fits_in: 6)], 8, free_refills) == [2, 6]
 }
 
 test "a loop gets nothing if it can't fit, or if the ways would save more elsewhere" {
-  expect best_sizes([gradual(), cliff(9000, fits_in: 8)], 8, free_refills) == [7, 1]
-  expect best_sizes([gradual(), cliff(499, fits_in: 6)], 8, free_refills) == [7, 1]
+  expect best_sizes([gradual(), loop_run(9000, fits_in: 8)], 8, free_refills) == [7, 1]
+  expect best_sizes([gradual(), loop_run(499, fits_in: 6)], 8, free_refills) == [7, 1]
 }
 
 test "a loop gets its ways even if one of them would save more than its share elsewhere" {
-  expect best_sizes([cliff(300, fits_in: 2), cliff(900, fits_in: 7)], 8, free_refills) == [1, 7]
+  expect best_sizes([loop_run(300, fits_in: 2), loop_run(900, fits_in: 7)], 8, free_refills)
+    == [1, 7]
 }
 
 test "a floor is given even to a class that gains nothing" {
@@ -48,7 +50,7 @@ test "a way moves only if it pays for its own refill" {
 }
 
 test "one cycle outweighs all the ways that would stay, and the largest prices don't overflow" {
-  runs = [cliff(1, fits_in: 31), run(_ => Loss.max_value(), held: 0xffff_fffe)]
+  runs = [loop_run(1, fits_in: 31), run(_ => Loss.max_value(), held: 0xffff_fffe)]
   expect best_sizes(runs, 32, free_refills) == [31, 1]
   expect best_sizes(runs, 32, Tariff { refill: 10.pow(15), horizon: 1_000_000 }) == [1, 31]
 }

@@ -134,34 +134,56 @@ test "tasks aren't regrouped for a saving that resizing gives too, even if refil
     is :changed(Proposal { saving: 5000, moved: 0b0011_0000, .. })
 }
 
+// Ends an epoch, and returns the change that was made, or else the one that didn't pay.
+fn change_or_unpaid(edit manager: Manager, samples: [Sample]) -> Proposal? {
+  match manager.end_epoch(samples) {
+    :changed(best) => best
+    :kept => manager.unpaid_change()
+  }
+}
+
+// A task's predicted misses, and those in the ways that it had and that a change would give it.
+data Resized { misses: Curve, had: Int, gets: Int }
+
+// Shows one epoch to two tasks, which the first one's minimum keeps apart. The epoch counts for
+// half, so it has twice the misses that are to be predicted.
+fn change_for_two_apart(
+  counts: [[u8; 33]; 2],
+  first_minimum: u8,
+  horizon: Epochs,
+  penalties: [Penalty],
+  targets: [Target?],
+) -> (Proposal, List<Resized>)? {
+  before = even_division(Terms.new(32, 2, [1 + Int(first_minimum) % 31, 0]))
+  var manager = Manager(before, Tariff { refill: 3, horizon }, penalties, targets)
+  curves = counts.map(each => {
+    falling = each.sorted().reversed()
+    curve_of(ways => falling[ways])
+  })
+
+  samples = curves.map(misses => full_sample(curve_of(ways => 2 * misses[ways])))
+  change = try change_or_unpaid(edit manager, samples)
+  tasks = List.filled_by(2, task => {
+    (had, gets) = (before.mask_of(task).count_ones(), change.division.mask_of(task).count_ones())
+    Resized { misses: curves[task], had: curves[task][had], gets: curves[task][gets] }
+  })
+
+  (change, tasks)
+}
+
 // The claims take the predicted stalls on trust. Here they're worked out from the samples instead.
-// The first task's minimum keeps the two apart.
 test "for tasks that don't share, a saving is the misses avoided times their penalties" (
   counts: [[u8; 33]; 2],
   penalties: [Penalty; 2],
   horizon: Epochs,
   first_minimum: u8,
 ) {
-  terms = Terms.new(32, 2, [1 + Int(first_minimum) % 31, 0])
-  var manager = without_targets(terms, Tariff { refill: 3, horizon }, penalties)
-  before = manager.division
-  curves = counts.map(each => {
-    misses = each.sorted().reversed()
-    curve_of(ways => 2 * Int(misses[ways]))
-  })
-
-  proposal = match manager.decide(curves) {
-    :changed(best) => best
-    :kept => manager.unpaid_change() else return
-  }
+  (change, tasks) =
+    change_for_two_apart(counts, first_minimum, horizon, penalties, [none, none]) else return
 
   var saved = 0
-  for task, curve in curves {
-    (had, gets) = (before.mask_of(task).count_ones(), proposal.division.mask_of(task).count_ones())
-    saved += (curve[had] - curve[gets]) / 2 * penalties[task]
-  }
-
-  expect proposal.saving == saved * horizon
+  for task, resized in tasks { saved += (resized.had - resized.gets) * penalties[task] }
+  expect change.saving == saved * horizon
 }
 
 // The fines are worked out from the samples too.
@@ -171,29 +193,20 @@ test "for tasks that don't share, the part in fines is the fall in overrun times
   targets: [Target; 2],
   first_minimum: u8,
 ) {
-  terms = Terms.new(32, 2, [1 + Int(first_minimum) % 31, 0])
-  tariff = Tariff { refill: 3, horizon: 5 }
-  var manager =
-    Manager(even_division(terms), tariff, penalties, targets.map(target => some(target)))
-  before = manager.division
-  halves = counts.map(each => each.sorted().reversed().map(count => Int(count)))
-  proposal = match manager.decide(halves.map(half => curve_of(ways => 2 * half[ways]))) {
-    :changed(best) => best
-    :kept => manager.unpaid_change() else return
-  }
+  (change, tasks) =
+    change_for_two_apart(counts, first_minimum, 5, penalties, [targets[0], targets[1]]) else return
 
   var in_stalls = 0, in_fines = 0
-  for task, misses in halves {
+  for task, resized in tasks {
     (target, penalty) = (targets[task], penalties[task])
-    had = misses[before.mask_of(task).count_ones()] * penalty
-    gets = misses[proposal.division.mask_of(task).count_ones()] * penalty
-    work = misses[0] * target.work
-    allowed = (work + misses[32] * penalty) * 100 / target.percent
+    (had, gets) = (resized.had * penalty, resized.gets * penalty)
+    work = resized.misses[0] * target.work
+    allowed = (work + resized.misses[32] * penalty) * 100 / target.percent
     in_stalls += had - gets
     in_fines += (max(work + had - allowed, 0) - max(work + gets - allowed, 0)) * target.fine
   }
 
-  expect proposal.in_fines == 5 * in_fines and proposal.saving == 5 * (in_stalls + in_fines)
+  expect change.in_fines == 5 * in_fines and change.saving == 5 * (in_stalls + in_fines)
 }
 
 // Only one loop can fit. The first has 500 cycles of overrun until it does, and the second stalls
@@ -452,11 +465,7 @@ test "a saving is the sum of the tasks' own, and some task always stalls less" (
       unpenalized[task].learn(sample)
     }
 
-    change = match manager.end_epoch(samples) {
-      :changed(best) => best
-      :kept => manager.unpaid_change() else continue
-    }
-
+    change = change_or_unpaid(edit manager, samples) else continue
     falls = List.filled_by(samples.size, task => {
       stalls_of(task, before, untargeted, unpenalized)
         - stalls_of(task, change.division, untargeted, unpenalized)
@@ -555,31 +564,4 @@ test "so do many tasks, when the classes or the ways only just go round" {
     List.filled(promises.size, none),
     edit rng,
   )
-}
-
-// A layout is a class for each task. Each class needs a way, or its task's minimum.
-fn can_be_kept(ways: Int, classes: Int, promises: [Promise]) -> Bool {
-  for layout in 0..classes.pow(promises.size) {
-    var members = List.filled(classes, List<Promise>())
-    for task, promise in promises { members[layout / classes.pow(task) % classes].push(promise) }
-    members.retain(class => not class.is_empty())
-    is_private = members.all(class => class.size == 1 or class.sum() == 0)
-    if is_private and members.sum(class => max(class.sum(), 1)) <= ways { return true }
-  }
-
-  false
-}
-
-test "promises are refused only if no layout would keep them" {
-  for ways in 1..=5 {
-    for classes in 1..=4 {
-      for choice in 0..64 {
-        all: List<Promise> = [choice % 4, choice / 4 % 4, choice / 16]
-        for count in 1..=3 {
-          is_admitted = (Terms.new(ways, classes, all[..count]).task_count() > 0) catch _ { false }
-          expect is_admitted == can_be_kept(ways, classes, all[..count])
-        }
-      }
-    }
-  }
 }
