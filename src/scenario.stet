@@ -1,18 +1,15 @@
 // Reads a scenario: the machine, the manager's settings and the tasks. README.md gives the format.
 import settings { SizeBase }
 import ./geometry { Geometry, SetCount, line_bytes, max_sets }
+import ./kernel/demand { max_penalty }
 import ./kernel/division { Division }
 import ./kernel/opening { BadStart, Start, first_division }
-import ./kernel/target { Fine, Target, Work }
-import ./kernel/tariff { Epochs, Tariff }
+import ./kernel/target { Fine, Percent, Target, max_fine, max_percent, max_work }
+import ./kernel/tariff { Epochs, Tariff, max_epochs, max_refill }
 import ./kernel/terms { Promise, Refusal, max_tasks }
 import ./kernel/ways { max_ways }
-import ./machine/machine { EpochCycles }
+import ./machine/machine { EpochCycles, max_epoch_cycles }
 import ./machine/workload { Footprint, Pattern, Phase, Workload }
-
-const max_epochs = 1_000_000
-const usual_penalty = 200
-const usual_sampled_sets = 32
 
 pub data Scenario {
   geometry: Geometry,
@@ -32,25 +29,38 @@ pub data Scenario {
 // A mistake in the scenario. It has no line if it's in how the lines fit together.
 pub data Invalid { line: Int?, message: Text }
 
-table Setting | of_task: Bool | low: Int | high: Int {
-  ways        | false         | 1        | max_ways
-  sets        | false         | 1        | max_sets
-  classes     | false         | 1        | Int.max_value()
-  sampled     | false         | 1        | 1024
-  epochs      | false         | 1        | max_epochs
-  cycles      | false         | 1        | 1_000_000_000
-  refill      | false         | 0        | 1_000_000_000_000_000
-  horizon     | false         | 1        | max_epochs
-  fine        | false         | 0        | 1000
-  seed        | false         | 0        | Int.max_value()
-  minimum     | true          | 0        | max_ways
-  start       | true          | 1        | max_ways
-  target      | true          | 1        | 100
-  work        | true          | 1        | 1_000_000
-  penalty     | true          | 0        | 10_000
+const usual_penalty = 200
+
+// A setting's highest value comes from the module whose type holds it. A default of 0 for `start`
+// or `target` means that the task has none, and `value_of` fits two of the defaults to the cache.
+table Setting | of_task: Bool | low: Int | high: Int        | default: Int {
+  ways        | false         | 1        | max_ways         | 16
+  sets        | false         | 1        | max_sets         | 2048
+  classes     | false         | 1        | Int.max_value()  | 4
+  sampled     | false         | 1        | 1024             | 32
+  epochs      | false         | 1        | max_epochs       | 40
+  cycles      | false         | 1        | max_epoch_cycles | 10_000_000
+  refill      | false         | 0        | max_refill       | usual_penalty
+  horizon     | false         | 1        | max_epochs       | 4
+  fine        | false         | 0        | max_fine         | 100
+  seed        | false         | 0        | Int.max_value()  | 1
+  minimum     | true          | 0        | max_ways         | 0
+  start       | true          | 1        | max_ways         | 0
+  target      | true          | 1        | max_percent      | 0
+  work        | true          | 1        | max_work         | 40
+  penalty     | true          | 0        | max_penalty      | usual_penalty
 }
 
+// The settings that were given, for the machine or for one task.
 type Values = Map<Setting, Int>
+
+fn value_of(values: Values, setting: Setting) -> Int {
+  values.get(setting) else match setting {
+    :sampled => min(setting.default, value_of(values, :sets))
+    :refill => setting.default * value_of(values, :sets)  // one usual miss for each line of a way
+    else => setting.default
+  }
+}
 
 // What the lines so far have said.
 type Draft { values: Values = Map(), tasks: List<TaskDraft> = [] }
@@ -156,15 +166,15 @@ fn parse_footprint(word: Str) -> Footprint {
 }
 
 fn Draft.finish(self) -> Scenario {
-  geometry = Geometry { sets: @values.get(:sets) else 2048, ways: @values.get(:ways) else 16 }
-  sampled_sets = @values.get(:sampled) else min(usual_sampled_sets, geometry.sets)
+  geometry = Geometry { sets: value_of(@values, :sets), ways: value_of(@values, :ways) }
+  sampled_sets = value_of(@values, :sampled)
   if sampled_sets > geometry.sets {
     fail Invalid { line: none, message: "sampled is more than the cache's {geometry.sets} sets" }
   }
 
-  promises: List<Promise> = @tasks.map(task => task.values.get(:minimum) else 0)
-  starts: List<Start> = @tasks.map(task => task.values.get(:start) else 0)
-  division = first_division(geometry.ways, @values.get(:classes) else 4, promises, starts) catch e {
+  promises: List<Promise> = @tasks.map(task => value_of(task.values, :minimum))
+  starts: List<Start> = @tasks.map(task => value_of(task.values, :start))
+  division = first_division(geometry.ways, value_of(@values, :classes), promises, starts) catch e {
     message = match e {
       Refusal(refusal) => @explain(refusal)
       BadStart(:below_minimum(task)) => "the start of {@tasks[task].name} is below its minimum"
@@ -175,19 +185,17 @@ fn Draft.finish(self) -> Scenario {
     fail Invalid { line: none, message }
   }
 
-  // Unless it's stated, refilling a way costs one usual miss for each of its lines.
-  refill = @values.get(:refill) else (geometry.sets * usual_penalty)
   Scenario {
     geometry,
     first_division: division,
-    tariff: Tariff { refill, horizon: @values.get(:horizon) else 4 },
+    tariff: Tariff { refill: value_of(@values, :refill), horizon: value_of(@values, :horizon) },
     sampled_sets,
-    epochs: @values.get(:epochs) else 40,
-    epoch_cycles: @values.get(:cycles) else 10_000_000,
-    seed: @values.get(:seed) else 1,
+    epochs: value_of(@values, :epochs),
+    epoch_cycles: value_of(@values, :cycles),
+    seed: value_of(@values, :seed),
     names: @tasks.map(task => task.name),
     workloads: @tasks.map(task => task.workload()),
-    targets: @tasks.map(task => task.target(@values.get(:fine) else 100)),
+    targets: @tasks.map(task => task.target(value_of(@values, :fine))),
   }
 }
 
@@ -196,13 +204,12 @@ fn TaskDraft.workload(self) -> Workload {
     fail Invalid { line: none, message: "the task {@name} has no phases" }
   }
 
-  Workload { work: @work(), penalty: @values.get(:penalty) else usual_penalty, phases: @phases }
+  Workload { work: value_of(@values, :work), penalty: value_of(@values, :penalty), phases: @phases }
 }
 
-fn TaskDraft.work(self) -> Work { @values.get(:work) else 40 }
-
 fn TaskDraft.target(self, fine: Fine) -> Target? {
-  Target { percent: try @values.get(:target), work: @work(), fine }
+  percent = try Percent.of(value_of(@values, :target))
+  Target { percent, work: value_of(@values, :work), fine }
 }
 
 fn Draft.explain(self, refusal: Refusal) -> Text {

@@ -102,6 +102,27 @@ test "the sampled sets and the refill follow the number of sets, unless they're 
   expect scenario.sampled_sets == 4 and scenario.tariff.refill == 800
 }
 
+test "the ranges are those in README.md" {
+  ranges = Setting.all.map(setting => "{setting.name} {setting.low} {setting.high}")
+  expect ranges.join("\n") == """
+    ways 1 32
+    sets 1 1048576
+    classes 1 9223372036854775807
+    sampled 1 1024
+    epochs 1 1000000
+    cycles 1 1000000000
+    refill 0 1000000000000000
+    horizon 1 1000000
+    fine 0 1000
+    seed 0 9223372036854775807
+    minimum 0 32
+    start 1 32
+    target 1 100
+    work 1 1000000
+    penalty 0 10000
+    """
+}
+
 test "each setting takes both ends of its range, and nothing beyond them" {
   setting = each(Setting.all)
   (limit, step) = each((setting.low, -1), (setting.high, 1))

@@ -5,8 +5,10 @@ import ./monitor { Sample }
 import ./target { Target, Work }
 import ./ways { max_ways }
 
+pub const max_penalty = 10_000
+
 // The cycles that a miss takes beyond a hit.
-pub type Penalty = Int where 0 <= it <= 10_000
+pub type Penalty = Int where 0 <= it <= max_penalty
 
 // Misses are counted in fractions, or averaging would round a quiet set's few down to none.
 pub const parts_per_miss = 256

@@ -1,10 +1,14 @@
 // A speed that a task asks for. Unlike a minimum, it isn't a promise.
 
-// The cycles from one access to the next, if the first one hits.
-pub type Work = Int where 1 <= it <= 1_000_000
+pub const max_work = 1_000_000
+pub const max_percent = 100
+pub const max_fine = 1000
 
-pub type Percent = Int where 1 <= it <= 100
-pub type Fine = Int where 0 <= it <= 1000
+// The cycles from one access to the next, if the first one hits.
+pub type Work = Int where 1 <= it <= max_work
+
+pub type Percent = Int where 1 <= it <= max_percent
+pub type Fine = Int where 0 <= it <= max_fine
 
 // The task asks for `percent` of the speed that it would have alone in the whole cache. `work` is
 // the task's own, and `fine` is the cycles that each cycle of overrun is fined.

@@ -11,7 +11,9 @@ import ./workload { Generator, Pattern, Progress, Workload, owner_of }
 // running at once for a cache that holds thousands of lines.
 const turn_cycles = 2000
 
-pub type EpochCycles = Int where 1 <= it <= 1_000_000_000
+pub const max_epoch_cycles = 1_000_000_000
+
+pub type EpochCycles = Int where 1 <= it <= max_epoch_cycles
 
 pub data Counters { accesses: Int = 0, misses: Int = 0 }
 
