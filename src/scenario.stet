@@ -74,6 +74,9 @@ type TaskDraft {
 
 type BadLine { message: Text }
 
+// Why lines that are each right don't fit together. `Draft.message_for` words them all.
+type Misfit = too_many_sampled | no_phases(name: Text) | refused(Refusal) | bad_start(BadStart)
+
 pub fn Scenario.parse(text: Str) -> Scenario uses nothing {
   var draft = Draft {}
   for index, line in text.trim_prefix("\u{feff}").lines() {
@@ -83,7 +86,9 @@ pub fn Scenario.parse(text: Str) -> Scenario uses nothing {
     }
   }
 
-  draft.finish()
+  draft.finish() catch misfit {
+    fail Invalid { line: none, message: draft.message_for(misfit) }
+  }
 }
 
 fn Draft.add_line(edit self, words: [Str]) {
@@ -118,7 +123,10 @@ fn Draft.add_task(edit self, words: [Str]) {
     fail BadLine { message: "there's already a task called {name}" }
   }
 
-  if @tasks.size == max_tasks { fail BadLine { message: @explain(:too_many_tasks) } }
+  if @tasks.size == max_tasks {
+    fail BadLine { message: @message_for(:refused(:too_many_tasks)) }
+  }
+
   @tasks.push(TaskDraft { name })
 }
 
@@ -168,21 +176,15 @@ fn parse_footprint(word: Str) -> Footprint {
 fn Draft.finish(self) -> Scenario {
   geometry = Geometry { sets: value_of(@values, :sets), ways: value_of(@values, :ways) }
   sampled_sets = value_of(@values, :sampled)
-  if sampled_sets > geometry.sets {
-    fail Invalid { line: none, message: "sampled is more than the cache's {geometry.sets} sets" }
-  }
+  if sampled_sets > geometry.sets { fail Misfit.too_many_sampled }
 
   promises: List<Promise> = @tasks.map(task => value_of(task.values, :minimum))
   starts: List<Start> = @tasks.map(task => value_of(task.values, :start))
   division = first_division(geometry.ways, value_of(@values, :classes), promises, starts) catch e {
-    message = match e {
-      Refusal(refusal) => @explain(refusal)
-      BadStart(:below_minimum(task)) => "the start of {@tasks[task].name} is below its minimum"
-      BadStart(:ways_left_over(count)) =>
-        "every task has a start, and they leave {count} of the {geometry.ways} ways in no class"
+    match e {
+      Refusal(refusal) => fail Misfit.refused(refusal)
+      BadStart(bad) => fail Misfit.bad_start(bad)
     }
-
-    fail Invalid { line: none, message }
   }
 
   Scenario {
@@ -200,10 +202,7 @@ fn Draft.finish(self) -> Scenario {
 }
 
 fn TaskDraft.workload(self) -> Workload {
-  if @phases.is_empty() {
-    fail Invalid { line: none, message: "the task {@name} has no phases" }
-  }
-
+  if @phases.is_empty() { fail Misfit.no_phases(@name) }
   Workload { work: value_of(@values, :work), penalty: value_of(@values, :penalty), phases: @phases }
 }
 
@@ -212,18 +211,24 @@ fn TaskDraft.target(self, fine: Fine) -> Target? {
   Target { percent, work: value_of(@values, :work), fine }
 }
 
-fn Draft.explain(self, refusal: Refusal) -> Text {
+fn Draft.message_for(self, misfit: Misfit) -> Text {
+  (sets, ways) = (value_of(@values, :sets), value_of(@values, :ways))
   has_starts = @tasks.any(task => task.values.has(:start))
-  match refusal {
-    :no_tasks => "there are no tasks"
-    :too_many_tasks => "there are more than {max_tasks} tasks"
-    :too_few_ways(needed) if has_starts =>
+  match misfit {
+    :too_many_sampled => "sampled is more than the cache's {sets} sets"
+    :no_phases(name) => "the task {name} has no phases"
+    :refused(:no_tasks) => "there are no tasks"
+    :refused(:too_many_tasks) => "there are more than {max_tasks} tasks"
+    :refused(:too_few_ways(needed)) if has_starts =>
       "the starts and minimums take {needed} ways, counting one for any tasks that have neither"
-    :too_few_classes(needed) if has_starts =>
+    :refused(:too_few_classes(needed)) if has_starts =>
       "the starts and minimums take {needed} classes, since a task that has either can't share"
-    :too_few_ways(needed) =>
+    :refused(:too_few_ways(needed)) =>
       "keeping the minimums takes {needed} ways, counting one for any tasks that have none"
-    :too_few_classes(needed) =>
+    :refused(:too_few_classes(needed)) =>
       "keeping the minimums takes {needed} classes, since a task that has one can't share"
+    :bad_start(:below_minimum(task)) => "the start of {@tasks[task].name} is below its minimum"
+    :bad_start(:ways_left_over(count)) =>
+      "every task has a start, and they leave {count} of the {ways} ways in no class"
   }
 }
