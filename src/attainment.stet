@@ -11,13 +11,9 @@ pub type Attainment {
   pub readonly target: Target,
   pub readonly penalty: Penalty,
   pub readonly total: Times = Times {},
-  pub readonly epochs_counted: Size = 0,
   pub readonly epochs_met: Size = 0,
   pub readonly latest_miss: Times? = none,  // the latest epoch's, if it missed the target
 }
-  claim @epochs_met <= @epochs_counted
-  // It's never said to have met every epoch while the run as a whole falls short.
-  claim if @epochs_met == @epochs_counted { @total.alone * 100 >= @total.real * @target.percent }
 
 pub fn Attainment.new(target: Target, penalty: Penalty) -> Attainment {
   Attainment { target, penalty }
@@ -26,7 +22,6 @@ pub fn Attainment.new(target: Target, penalty: Penalty) -> Attainment {
 // Takes what the task did in an epoch, and that epoch's estimate of its misses with all the ways.
 pub fn Attainment.add_epoch(edit self, real: Counters, misses_alone: Int) {
   claim @target == old @target and @penalty == old @penalty
-  claim @epochs_counted == old @epochs_counted + Int(real.accesses != 0)
 
   // An epoch is met just when the task ran, and at the speed that it asked for.
   claim @epochs_met
@@ -41,7 +36,6 @@ pub fn Attainment.add_epoch(edit self, real: Counters, misses_alone: Int) {
   work = real.accesses * @target.work
   (time, time_alone) = (work + real.misses * @penalty, work + misses_alone * @penalty)
   @total = Times { real: @total.real + time, alone: @total.alone + time_alone }
-  @epochs_counted += 1
   if @target.overrun(time, time_alone) == 0 {
     @epochs_met += 1
   } else {
@@ -57,5 +51,5 @@ test "an epoch is met if it has no overrun, and an idle one is neither met nor m
   expect attainment.latest_miss == Times { real: 2220, alone: 1100 }
   attainment.add_epoch(Counters {}, misses_alone: 0)
   expect attainment.latest_miss is none and attainment.total == Times { real: 4420, alone: 2200 }
-  expect attainment.epochs_met == 1 and attainment.epochs_counted == 2
+  expect attainment.epochs_met == 1
 }

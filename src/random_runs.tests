@@ -5,8 +5,9 @@ import ./kernel/monitor { Sample }
 import ./machine/machine { Counters }
 import ./machine/plain { pattern_in }
 import ./machine/workload { Generator }
+import ./outcome { Outcome }
 import ./scenario { Scenario }
-import ./simulation { Outcome, Simulation }
+import ./simulation { Simulation }
 
 // The machine of a random scenario, and what its run and its tasks are drawn from.
 pub data Mix {

@@ -6,7 +6,7 @@ import ./kernel/manager { Proposal }
 import ./kernel/monitor { Sample }
 import ./kernel/ways { Mask, WayCount, has_way }
 import ./machine/machine { Counters }
-import ./simulation { Outcome }
+import ./outcome { Outcome }
 
 pub fn start(division: Division, names: [Text]) -> Text {
   "At the start:\n{classes(division, names)}\n"
@@ -95,7 +95,7 @@ pub fn speeds(outcomes: [Outcome], names: [Text]) -> Text {
       names[task],
       miss_rate(outcome.shared),
       miss_rate(outcome.divided),
-      speed_change(outcome),
+      speed_change(outcome.shared, outcome.divided),
     ])
   }
 
@@ -107,8 +107,8 @@ fn miss_rate(counters: Counters) -> Text {
 }
 
 // Both machines ran for the same time, so a task's speed is the number of accesses that it made.
-fn speed_change(outcome: Outcome) -> Text {
-  (before, after) = (outcome.shared.accesses, outcome.divided.accesses)
+fn speed_change(shared: Counters, divided: Counters) -> Text {
+  (before, after) = (shared.accesses, divided.accesses)
   if before == 0 { return "-" }
   size = percent((after - before).abs(), before)
   sign = if size == "0.0" { "" } else if after > before { "+" } else { "-" }
@@ -124,7 +124,7 @@ pub fn targets(outcomes: [Outcome], names: [Text]) -> Text {
       names[task],
       "{attainment.target.percent}%",
       reached(attainment.total),
-      "{attainment.epochs_met} of {attainment.epochs_counted}",
+      "{attainment.epochs_met} of {outcome.epochs_worked}",
     ])
   }
 

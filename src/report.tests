@@ -3,10 +3,7 @@ import ./kernel/samples { cliff, exact_sample }
 import ./kernel/terms { Terms }
 
 fn change_from(before: Int, after: Int) -> Text {
-  speed_change(Outcome {
-    shared: Counters { accesses: before },
-    divided: Counters { accesses: after },
-  })
+  speed_change(Counters { accesses: before }, Counters { accesses: after })
 }
 
 test "a change in speed has a sign, unless it rounds to nothing" {

@@ -1,7 +1,6 @@
 // Runs a scenario on two machines at once: one whose cache is left shared, and one whose cache the
 // manager divides. Each task reads the same sequence of lines on both, at whatever pace it can.
 import parallel
-import ./attainment { Attainment }
 import ./geometry { no_line }
 import ./kernel/division { Division, ways_are_private }
 import ./kernel/manager { Decision, Manager }
@@ -10,17 +9,8 @@ import ./kernel/terms { TaskId }
 import ./kernel/ways { has_way }
 import ./machine/machine { Counters, Machine, changes_hands }
 import ./machine/workload { owner_of }
+import ./outcome { Outcome }
 import ./scenario { Scenario }
-
-// What a task has done so far on each machine. A target is judged on the divided one, and
-// that's where its epochs are counted: those with an access, and those with none in a sampled set.
-pub data Outcome {
-  shared: Counters = Counters {},
-  divided: Counters = Counters {},
-  attainment: Attainment? = none,
-  epochs_worked: Int = 0,
-  epochs_unsampled: Int = 0,
-}
 
 pub type Simulation {
   shared: Machine,
@@ -78,13 +68,10 @@ pub fn Simulation.new(scenario: Scenario) -> Simulation {
     divided,
     monitors: List.filled(workloads.size, Monitor(scenario.geometry, scenario.sampled_sets)),
     manager,
-    outcomes: List.filled_by(workloads.size, task => {
-      Outcome {
-        attainment: scenario.targets[task].map(
-          target => Attainment(target, workloads[task].penalty)
-        ),
-      }
-    }),
+    outcomes: List.filled_by(
+      workloads.size,
+      task => Outcome(scenario.targets[task], penalties[task]),
+    ),
   }
 }
 
@@ -113,18 +100,8 @@ pub fn Simulation.run_epoch(edit self) -> List<Sample> {
 
   var samples = List<Sample>()
   for task, edit outcome in @outcomes {
-    outcome.shared.add(shared[task])
-    outcome.divided.add(divided[task])
     sample = @monitors[task].take_sample(divided[task].accesses)
-    if edit outcome.attainment is some(attainment) {
-      attainment.add_epoch(divided[task], sample.misses()[@manager.division.terms.ways])
-    }
-
-    if sample.accesses > 0 {
-      outcome.epochs_worked += 1
-      if sample.seen == 0 { outcome.epochs_unsampled += 1 }
-    }
-
+    outcome.add_epoch(shared[task], divided[task], sample, @manager.division.terms.ways)
     samples.push(sample)
   }
 

@@ -182,7 +182,7 @@ test "a target is judged by the divided machine and each epoch's own estimate" (
     attainment = found else continue
     expect attainment.total.real == times.sum(epoch => epoch.0)
     expect attainment.total.alone == times.sum(epoch => epoch.1)
-    expect attainment.epochs_counted == times.size
+    expect replayed.outcomes[task].epochs_worked == times.size
     expect attainment.epochs_met
       == times.count(((time, alone)) => time <= alone * 100 / attainment.target.percent)
   }
