@@ -23,12 +23,11 @@ pub fn no_change(epoch: Int, unpaid: Proposal?) -> Text {
 }
 
 pub fn estimates(epoch: Int, samples: [Sample], names: [Text], cache_ways: WayCount) -> Text {
-  var rows: List<List<Text>> = [
-    List.filled_by(cache_ways + 1, ways => {
-      if ways == 0 { "  ways" } else { "{ways}" }
-    }),
-  ]
+  headings: List<Text> = List.filled_by(cache_ways + 1, ways => {
+    if ways == 0 { "  ways" } else { "{ways}" }
+  })
 
+  var rows = List<List<Text>>()
   for task, sample in samples {
     var row: List<Text> = ["  {names[task]}"]
     for misses in sample.misses()[1..=cache_ways] {
@@ -38,19 +37,12 @@ pub fn estimates(epoch: Int, samples: [Sample], names: [Text], cache_ways: WayCo
     rows.push(row)
   }
 
-  var alignments = List.filled(cache_ways + 1, Align.right)
-  alignments[0] = :left
-  "Estimated misses in epoch {epoch}:\n{format_table(rows, alignments)}\n"
+  "Estimated misses in epoch {epoch}:\n{task_table(headings, rows)}\n"
 }
 
 fn bargain(proposal: Proposal) -> Text {
-  ways = proposal.moved.count_ones().with_noun("way", "ways")
-  var saving = if proposal.saving == 1 {
-    "1 cycle"
-  } else {
-    "{with_commas(proposal.saving)} cycles"
-  }
-
+  ways = counted(proposal.moved.count_ones(), "way")
+  var saving = counted(proposal.saving, "cycle")
   if proposal.in_fines != 0 {
     in_stalls = proposal.saving - proposal.in_fines
     saving.add(" ({with_commas(in_stalls)} in stalls, {with_commas(proposal.in_fines)} in fines)")
@@ -59,7 +51,12 @@ fn bargain(proposal: Proposal) -> Text {
   "moving {ways} saves {saving} and costs {proposal.cost.with_commas()}."
 }
 
-fn with_commas(cycles: i128) -> Text { "{cycles}".with_commas() }
+// A saving may not fit in an Int, so these two stand in for Int's `with_noun` and `with_commas`.
+fn counted(count: i128, noun: Str) -> Text {
+  if count == 1 { "1 {noun}" } else { "{with_commas(count)} {noun}s" }
+}
+
+fn with_commas(count: i128) -> Text { "{count}".with_commas() }
 
 fn classes(division: Division, names: [Text]) -> Text {
   cache_ways = division.terms.ways
@@ -89,7 +86,7 @@ fn picture(mask: Mask, cache_ways: WayCount) -> Text {
 }
 
 pub fn speeds(outcomes: [Outcome], names: [Text]) -> Text {
-  var rows: List<List<Text>> = [["task", "misses shared", "misses divided", "speed"]]
+  var rows = List<List<Text>>()
   for task, outcome in outcomes {
     rows.push([
       names[task],
@@ -99,7 +96,7 @@ pub fn speeds(outcomes: [Outcome], names: [Text]) -> Text {
     ])
   }
 
-  format_table(rows, [:left, :right, :right, :right])
+  task_table(["task", "misses shared", "misses divided", "speed"], rows)
 }
 
 fn miss_rate(counters: Counters) -> Text {
@@ -117,7 +114,7 @@ fn speed_change(shared: Counters, divided: Counters) -> Text {
 
 // This is empty if no task has a target.
 pub fn targets(outcomes: [Outcome], names: [Text]) -> Text {
-  var rows: List<List<Text>> = [["task", "target", "reached", "epochs met"]]
+  var rows = List<List<Text>>()
   for task, outcome in outcomes {
     attainment = outcome.attainment else continue
     rows.push([
@@ -128,18 +125,31 @@ pub fn targets(outcomes: [Outcome], names: [Text]) -> Text {
     ])
   }
 
-  if rows.size == 1 { "" } else { "\n{format_table(rows, [:left, :right, :right, :right])}" }
+  optional_table(["task", "target", "reached", "epochs met"], rows)
 }
 
 // This is empty if every task was sampled in each epoch that it worked in.
 pub fn unsampled(outcomes: [Outcome], names: [Text]) -> Text {
-  var rows: List<List<Text>> = [["task", "epochs unsampled"]]
+  var rows = List<List<Text>>()
   for task, outcome in outcomes {
     if outcome.epochs_unsampled == 0 { continue }
     rows.push([names[task], "{outcome.epochs_unsampled} of {outcome.epochs_worked}"])
   }
 
-  if rows.size == 1 { "" } else { "\n{format_table(rows, [:left, :right])}" }
+  optional_table(["task", "epochs unsampled"], rows)
+}
+
+// A table that follows another, and is left out if it has no rows.
+fn optional_table(take headings: List<Text>, take rows: List<List<Text>>) -> Text {
+  if rows.is_empty() { "" } else { "\n{task_table(headings, rows)}" }
+}
+
+// Each row is a task's name and then its figures.
+fn task_table(take headings: List<Text>, take rows: List<List<Text>>) -> Text {
+  var alignments = List.filled(headings.size, Align.right)
+  alignments[0] = :left
+  rows.insert(0, headings)
+  format_table(rows, alignments)
 }
 
 // This is empty if no target was missed in the epoch that has just ended.
