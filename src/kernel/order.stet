@@ -1,5 +1,5 @@
 // Looks for an order of the runs in which their best sizes gain more. It may miss the best one.
-import ./lookahead { Run, score_limit, score_of_order }
+import ./lookahead { Run, max_score, score_limit, score_of_order }
 import ./tariff { Tariff, free_refills }
 import ./ways { WayCount, max_ways }
 
@@ -39,7 +39,8 @@ fn improved(runs: [Run], parted: [Parted], cache_ways: WayCount, tariff: Tariff)
   var order = copy runs
   break_ties(edit order, parted, cache_ways, tariff)
   while better_order(order, cache_ways, tariff) is some(better) {
-    decreases (1 << 105) - score_of_order(order, cache_ways, tariff)
+    // Each round scores more, and no score is above the limit, so the search ends.
+    decreases max_score - score_of_order(order, cache_ways, tariff)
 
     order = better
     break_ties(edit order, parted, cache_ways, tariff)

@@ -21,12 +21,13 @@ spec fn run_points(run: Run, first: Int, ways: Int, tariff: Tariff) -> Int {
 spec fn split_points(
   lower: Scores,
   run: Run,
-  start: Int,
+  floors_below: Int,
   spare: Int,
   below: Int,
   tariff: Tariff,
 ) -> Int {
-  (lower.get(below) else 0) + run_points(run, start + below, run.floor + spare - below, tariff)
+  (lower.get(below) else 0)
+    + run_points(run, floors_below + below, run.floor + spare - below, tariff)
 }
 
 // Says whether this is the best score for the runs up to `at`, given those for the ones below it.
@@ -43,12 +44,12 @@ spec fn is_best(
     return score == run_points(runs[0], 0, runs[0].floor + spare, tariff)
   }
 
-  (lower, start) = (scores[at - 1], floors(runs[..at]))
+  (lower, floors_below) = (scores[at - 1], floors(runs[..at]))
   every below in 0..=spare {
-    split_points(lower, runs[at], start, spare, below, tariff) <= score
+    split_points(lower, runs[at], floors_below, spare, below, tariff) <= score
   }
     and any below in 0..=spare {
-      split_points(lower, runs[at], start, spare, below, tariff) == score
+      split_points(lower, runs[at], floors_below, spare, below, tariff) == score
     }
 }
 
