@@ -31,8 +31,8 @@
   and the other ways are spread to make those classes as even as they can be.
 - A shortage of ways or classes is reported before a start below its minimum, or ways that are left
   over.
-- A moved way is emptied, and the tasks then pay for the refill in misses. `refill` is only the
-  price that the manager goes by. Regrouping a class moves all of its ways.
+- The tasks pay for a refill in misses, and `refill` is only the price that the manager goes by.
+- Regrouping a class moves all of its ways.
 - The manager regroups tasks only if that gains more than resizing their present classes. Of
   groupings that gain the same, the one with more classes wins.
 - Of sizes that gain the same, the fewest ways move, so a class that grows may take all that its
@@ -55,8 +55,6 @@
 - Whether an epoch is met goes by whole cycles and not by the printed percentage, so a target of 90
   can be missed at `90.0%`. A task's first reads and its refills count toward its time.
 - No division is chosen after the last epoch.
-- A task's speed is the number of accesses that it made in the whole run. One that made none on the
-  undivided machine has `-`.
 - The cores take turns of 2,000 cycles. In a cache so small that one turn's reads can fill it, tasks
   disturb each other less than they would if they really ran at once.
 - Tasks share no data. A task's phases all read the start of one buffer, apart from its stream.
