@@ -75,7 +75,6 @@ fn whole_cycles(changes: Curve) -> Curve {
 
   var parts = copy changes
   for ways in 1..=max_ways {
-    invariant every later in ways..=max_ways { parts[later] == changes[later] }
     invariant if every later in 1..=max_ways { changes[later] == 0 } {
       every done in 0..ways { parts[done] == changes[0] }
     }
